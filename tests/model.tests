@@ -1,0 +1,90 @@
+// A slow ring that's written from the spec's words, and the small worlds in which it's compared
+// with the real one.
+import hashring { Ring }
+import splitmix
+
+// There are few nodes and weights, so that generated steps often name the same ones.
+pub type Node = Int where 0 <= it <= 4
+pub type SmallWeight = Int where 0 <= it <= 3
+pub type SmallDensity = Int where 1 <= it <= 3
+
+// Where points may land. All but the first make hashes collide.
+pub type Spread = anywhere | eight_places | both_ends | one_place
+
+pub data Layout { spread: Spread, seed: u8, density: SmallDensity }
+pub type Step = set_weight(Node, SmallWeight) | remove(Node)
+pub type TestRing = Ring<Int, u64>
+
+const top = u64.max_value()
+
+// A key is its own hash, so that a test can aim at any position.
+pub fn own_hash(key: u64) -> u64 { key }
+
+fn point_hash(node: Int, number: u32, layout: Layout) -> u64 {
+  hash = splitmix.mix((u64(layout.seed) << 48) + (u64(node) << 32) + u64(number))
+  match layout.spread {
+    :anywhere => hash
+    :eight_places => 10 + hash % 8 * 2
+    :both_ends => [0, 1, top - 1, top][hash % 4]
+    :one_place => 7
+  }
+}
+
+pub fn ring_after(layout: Layout, steps: [Step]) -> TestRing {
+  var ring = TestRing.new(own_hash, point_hash(_, _, layout), layout.density)
+  for step in steps { apply(edit ring, step) }
+  ring
+}
+
+pub fn apply(edit ring: TestRing, step: Step) {
+  match step {
+    :set_weight(node, weight) => ring.set_weight(node, weight)
+    :remove(node) => ring.remove(node)
+  }
+}
+
+// The weights are indexed by node.
+pub data Model { layout: Layout, weights: [Int; 5] = [0; 5] }
+
+pub fn model_after(layout: Layout, steps: [Step]) -> Model {
+  var model = Model { layout }
+  for step in steps {
+    match step {
+      :set_weight(node, weight) => model.weights[node] = weight
+      :remove(node) => model.weights[node] = 0
+    }
+  }
+
+  model
+}
+
+// Returns the hash and the node of each point.
+fn Model.points(self) -> List<(u64, Int)> {
+  var points = List<(u64, Int)>()
+  for node, weight in @weights {
+    for number in 0..weight * @layout.density {
+      points.push((point_hash(node, u32(number), @layout), node))
+    }
+  }
+
+  points
+}
+
+// Returns the nodes in the order that a walk from the hash first meets them.
+pub fn Model.walk(self, from: u64) -> List<Int> {
+  var nodes = List<Int>()
+  for (_, node) in @points().sorted_by(((hash, node)) => (hash -% from, node)) {
+    nodes.push_unique(node)
+  }
+
+  nodes
+}
+
+pub fn Model.owner(self, hash: u64) -> Int? { @walk(hash).first() }
+
+// Returns the ring's ends, and the hashes at and beside each point. Only there can an owner change.
+pub fn Model.probes(self) -> List<u64> {
+  var probes = Set.of([0, top])
+  for (hash, _) in @points() { probes.extend([hash -% 1, hash, hash +% 1]) }
+  probes.keys()
+}
