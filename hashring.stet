@@ -3,7 +3,7 @@
 
 pub module
 
-import ./members { rank_of, weight_of, with_weight }
+import ./members { in_order, rank_of, weight_of, with_weight }
 import ./points { Point, next_point }
 
 // A node's share of the keys, relative to the others. A node whose weight is 0 isn't on the ring.
@@ -29,6 +29,13 @@ TooManyPoints is Shown {
   fn text(self) -> Text {
     "the weights and density ask for more than {max_points} points"
   }
+}
+
+// A list of members names the same node more than once.
+pub data RepeatedNode {}
+
+RepeatedNode is Shown {
+  fn text(self) -> Text { "a node is listed more than once" }
 }
 
 // Assigns keys of type K to nodes. Node has to be a Key only to rule out floats, since a NaN has no
@@ -67,6 +74,14 @@ pub fn Ring.remove(edit self, node: Node) -> ignorable Bool {
   if @weight(node) == 0 { return false }
   @adopt(with_weight(@members, node, 0))
   true
+}
+
+// Replaces all the ring's nodes with those listed, which may be in any order. Every change passes
+// over all the points, so this is much faster than setting many weights one at a time.
+pub fn Ring.set_members(edit self, listed: [Member<Node>]) fails RepeatedNode | TooManyPoints {
+  next = in_order(listed) else fail RepeatedNode {}
+  if not has_room(next, @density) { fail TooManyPoints {} }
+  @adopt(next)
 }
 
 // Returns the key's position on the ring.

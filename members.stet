@@ -37,3 +37,16 @@ pub fn with_weight<Node: Ordered + Copy + Owned>(
 
   changed
 }
+
+// Turns a list in any order into a membership. Returns none if it names a node twice, since picking
+// one of the two weights would make the result depend on the order of the list.
+pub fn in_order<Node: Ordered + Copy + Owned>(listed: [Member<Node>]) -> List<Member<Node>>? {
+  var ordered = copy listed
+  ordered.sort_with((a, b) => a.node < b.node)
+  for at in 1..ordered.size {
+    if ordered[at - 1].node == ordered[at].node { return none }
+  }
+
+  ordered.retain(member => member.weight > 0)
+  ordered
+}
