@@ -4,7 +4,7 @@
 pub module
 
 import ./members { in_order, rank_of, weight_of, with_weight }
-import ./points { Point, next_point }
+import ./points { Point, next_point, next_ranks }
 
 // A node's share of the keys, relative to the others. A node whose weight is 0 isn't on the ring.
 pub type Weight = members.Weight
@@ -14,6 +14,9 @@ pub type Member<Node> = members.Member<Node>
 
 // The number of points that a node gets for each unit of its weight.
 pub type Density = Int where it >= 1
+
+// How many replicas to list.
+pub type Count = Int where it >= 0
 
 // With this many points, a node's share is typically within 8% of what its weight asks for.
 pub const default_density = 160
@@ -96,6 +99,18 @@ pub fn Ring.owner_at(self, hash: u64) -> read Node? {
   @members[@points[at].rank].node
 }
 
+// Returns the key's owner, followed by the other nodes in the order that a walk onward around the
+// ring first meets them. The list has `count` nodes, or all of them if the ring has fewer.
+pub fn Ring.replicas(self, key: K, count: Count) -> List<Node> {
+  @replicas_at(@hash_of(key), count)
+}
+
+// Returns the replicas of the keys that have this hash.
+pub fn Ring.replicas_at(self, hash: u64, count: Count) -> List<Node> {
+  // Asking for no more nodes than there are lets the walk stop before it has made a whole lap.
+  next_ranks(@points, hash, min(count, @members.size)).map(rank => @members[rank].node)
+}
+
 fn has_room<Node>(next: [Member<Node>], density: Density) -> Bool {
   var room = max_points / density
   for member in next {
@@ -119,9 +134,9 @@ fn Ring.adopt(edit self, take next: List<Member<Node>>) {
 // Returns the points that remain in the next membership, with the ranks that their nodes have
 // there.
 fn Ring.kept_points(self, next: [Member<Node>]) -> List<Point> {
-  next_ranks = @members.map(member => rank_of(next, member.node))
+  new_ranks = @members.map(member => rank_of(next, member.node))
   @points.filter_map(point => {
-    rank = try next_ranks[point.rank]
+    rank = try new_ranks[point.rank]
     if point.number >= next[rank].weight * @density { return none }
     Point { ..point, rank: u32(rank) }
   })

@@ -12,3 +12,17 @@ pub fn next_point(points: [Point], hash: u64) -> Size? {
   at = points.partition_point(point => point.hash < hash)
   if at == points.size { 0 } else { at }
 }
+
+// Walks onward from the hash, and returns the first `count` different ranks that it meets. It
+// returns fewer if a whole lap doesn't have that many.
+pub fn next_ranks(points: [Point], hash: u64, count: Size) -> List<u32> {
+  start = next_point(points, hash) else return []
+  var ranks = Set<u32>()
+  for step in 0..points.size {
+    if ranks.size == count { break }
+    at = if start + step < points.size { start + step } else { start + step - points.size }
+    ranks.add(points[at].rank)
+  }
+
+  ranks.into_list()
+}

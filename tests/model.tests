@@ -20,6 +20,11 @@ const top = u64.max_value()
 // A key is its own hash, so that a test can aim at any position.
 pub fn own_hash(key: u64) -> u64 { key }
 
+// Gives "b" points at 200, 1200, 2200 and so on, and the other letters likewise.
+pub fn by_letter(node: Str, number: u32) -> u64 {
+  u64(node[0] - 'a' + 1) * 100 + u64(number) * 1000
+}
+
 fn point_hash(node: Int, number: u32, layout: Layout) -> u64 {
   hash = splitmix.mix((u64(layout.seed) << 48) + (u64(node) << 32) + u64(number))
   match layout.spread {

@@ -1,8 +1,5 @@
 import hashring { Member, Ring, TooManyPoints }
-import ./model { Layout, Node, SmallWeight, Step, model_after, own_hash, ring_after }
-
-// Gives "b" points at 200, 1200, 2200 and so on, and the other letters likewise.
-fn by_letter(node: Str, number: u32) -> u64 { u64(node[0] - 'a' + 1) * 100 + u64(number) * 1000 }
+import ./model { Layout, Node, SmallWeight, Step, by_letter, model_after, own_hash, ring_after }
 
 test "an empty ring has no owners" {
   ring = Ring<Text, u64>.new(own_hash, by_letter)
