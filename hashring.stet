@@ -3,8 +3,10 @@
 
 pub module
 
+part moves
+
 import ./members { in_order, rank_of, weight_of, with_weight }
-import ./points { Point, next_point, next_ranks }
+import ./points { Point, arc_end, arc_of, arc_rank, next_ranks, scan_to_arc }
 
 // A node's share of the keys, relative to the others. A node whose weight is 0 isn't on the ring.
 pub type Weight = members.Weight
@@ -94,10 +96,7 @@ pub fn Ring.hash_of(self, key: K) -> u64 { @hash_key(key) }
 pub fn Ring.owner(self, key: K) -> read Node? { @owner_at(@hash_of(key)) }
 
 // Returns the owner of the keys that have this hash, or none if the ring is empty.
-pub fn Ring.owner_at(self, hash: u64) -> read Node? {
-  at = try next_point(@points, hash)
-  @members[@points[at].rank].node
-}
+pub fn Ring.owner_at(self, hash: u64) -> read Node? { @arc_owner(arc_of(@points, hash)) }
 
 // Returns the key's owner, followed by the other nodes in the order that a walk onward around the
 // ring first meets them. The list has `count` nodes, or all of them if the ring has fewer.
@@ -110,6 +109,8 @@ pub fn Ring.replicas_at(self, hash: u64, count: Count) -> List<Node> {
   // Asking for no more nodes than there are lets the walk stop before it has made a whole lap.
   next_ranks(@points, hash, min(count, @members.size)).map(rank => @members[rank].node)
 }
+
+fn Ring.arc_owner(self, arc: Size) -> read Node? { @members[try arc_rank(@points, arc)].node }
 
 fn has_room<Node>(next: [Member<Node>], density: Density) -> Bool {
   var room = max_points / density

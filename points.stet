@@ -1,4 +1,7 @@
 // The points on a ring, which are kept in one list in ascending order.
+//
+// They divide the hashes into arcs. Arc n has the hashes after point n - 1, up to and including
+// point n. One more arc runs from the last point to the top, and belongs to the first point.
 
 // One of a node's points, which are numbered from 0.
 //
@@ -6,17 +9,33 @@
 // which keeps the outcome from depending on which node joined first.
 pub data Point is Ordered { hash: u64, rank: u32, number: u32 }
 
-// Returns the position of the first point at or after the hash, wrapping past the last point.
-pub fn next_point(points: [Point], hash: u64) -> Size? {
-  if points.is_empty() { return none }
-  at = points.partition_point(point => point.hash < hash)
-  if at == points.size { 0 } else { at }
+// Returns the arc that has the hash.
+pub fn arc_of(points: [Point], hash: u64) -> Size {
+  points.partition_point(point => point.hash < hash)
+}
+
+// Returns the arc that has the hash, by scanning from an arc that isn't past it. A sweep of the
+// whole ring takes linear time this way.
+pub fn scan_to_arc(points: [Point], from: Size, hash: u64) -> Size {
+  var arc = from
+  while arc < points.size and points[arc].hash < hash { arc += 1 }
+  arc
+}
+
+// Returns the last hash in the arc.
+pub fn arc_end(points: [Point], arc: Size) -> u64 {
+  if arc < points.size { points[arc].hash } else { u64.max_value() }
+}
+
+// Returns the rank of the node that the arc belongs to, or none if there are no points.
+pub fn arc_rank(points: [Point], arc: Size) -> u32? {
+  points.get(if arc < points.size { arc } else { 0 })?.rank
 }
 
 // Walks onward from the hash, and returns the first `count` different ranks that it meets. It
 // returns fewer if a whole lap doesn't have that many.
 pub fn next_ranks(points: [Point], hash: u64, count: Size) -> List<u32> {
-  start = next_point(points, hash) else return []
+  start = arc_of(points, hash)
   var ranks = Set<u32>()
   for step in 0..points.size {
     if ranks.size == count { break }

@@ -1,0 +1,52 @@
+// Compares two rings.
+
+part of hashring
+
+// A range of hashes whose owner changes. It includes both its ends, and never wraps: a stretch that
+// crosses the top of the ring is reported as two moves. An owner is none if its ring is empty.
+pub data Move<Node> { first: u64, last: u64, from: Node?, to: Node? }
+
+pub fn Move.covers(self, hash: u64) -> Bool { @first <= hash <= @last }
+
+// A key may have a different hash on each of two rings, so no ranges could say which keys move.
+pub data DifferentKeyHash {}
+
+DifferentKeyHash is Shown {
+  fn text(self) -> Text { "the two rings don't hash keys with the same function" }
+}
+
+// Returns the ranges of hashes that have a different owner on the other ring. They're in ascending
+// order and don't overlap, and two that touch have different owners.
+pub fn Ring.moves_to(self, other: Ring<Node, K>) -> List<Move<Node>> fails DifferentKeyHash {
+  if @hash_key != other.hash_key { fail DifferentKeyHash {} }
+
+  // Each pass handles the hashes from `first` up to the next point of either ring. They all have
+  // the same owner on this ring, and the same owner on the other.
+  var moves = List<Move<Node>>(), first: u64 = 0, here: Size = 0, there: Size = 0
+  loop {
+    here = scan_to_arc(@points, here, first)
+    there = scan_to_arc(other.points, there, first)
+    last = min(arc_end(@points, here), arc_end(other.points, there))
+    from = @arc_owner(here)
+    to = other.arc_owner(there)
+    if from != to { add_move(edit moves, Move { first, last, from, to }) }
+    if last == u64.max_value() { return moves }
+    first = last + 1
+  }
+}
+
+// Extends the latest move if the new one carries straight on from it.
+fn add_move<Node: Equal + Owned>(edit moves: List<Move<Node>>, take move: Move<Node>) {
+  if edit moves.last() is some(latest) and continues(latest, move) {
+    latest.last = move.last
+  } else {
+    moves.push(move)
+  }
+}
+
+fn continues<Node: Equal>(earlier: Move<Node>, later: Move<Node>) -> Bool {
+  earlier.last < later.first
+    and earlier.last + 1 == later.first
+    and earlier.from == later.from
+    and earlier.to == later.to
+}
