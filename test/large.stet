@@ -1,0 +1,40 @@
+// Changes a ring of 10,000 nodes and 1.6 million points. A lookup that scanned the points would
+// take far too long to finish here.
+import hashring { Member, Ring }
+import xxh
+
+const size = 10_000
+
+fn hash_key(key: Str) -> u64 { xxh.xxh64(key) }
+fn hash_point(node: Str, number: u32) -> u64 { xxh.xxh64(node, seed: number) }
+
+fn check(holds: Bool, rule: Str) {
+  if not holds { panic("expected that {rule}") }
+}
+
+fn main() {
+  var before = Ring<Text, Str>.new(hash_key, hash_point)
+  before.set_members(List.filled_by(size, n => Member<Text> { node: "server-{n}" }))
+  var after = copy before
+  after.set_weight("newcomer", 100)
+  after.remove("server-7")
+  moves = before.moves_to(after)
+
+  var moved = 0
+  for n in 0..200_000 {
+    key = "user:{n}"
+    hash = after.hash_of(key)
+    move = moves.get(moves.partition_point(each => each.last < hash))
+    if move is some(found) and found.covers(hash) {
+      check(found.from == before.owner(key) and found.to == after.owner(key), "a move is right")
+      check(found.from == "server-7" or found.to == "newcomer", "no other key moves")
+      moved += 1
+    } else {
+      check(before.owner(key) == after.owner(key), "a key outside the moves stays")
+    }
+  }
+
+  check(1_800 <= moved <= 2_200, "about 1% of the keys move")
+  check(Set.of(after.replicas("user:1", size + 1)).size == size, "every node is a replica")
+  Console.print("{moved} keys moved, in {moves.size} ranges")
+}
