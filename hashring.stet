@@ -3,9 +3,11 @@
 
 pub module
 
-part moves
+part moves, terms
 
-import ./members { in_order, rank_of, weight_of, with_weight }
+import ./members {
+  gives_weight, in_order, is_membership, rank_of, repeats_a_node, weight_of, with_weight,
+}
 import ./points { Point, arc_end, arc_of, arc_rank, next_ranks, scan_to_arc }
 
 // A node's share of the keys, relative to the others. A node whose weight is 0 isn't on the ring.
@@ -53,6 +55,8 @@ pub type Ring<Node: Ordered + Key + Copy + Owned, K> {
   pub readonly members: List<Member<Node>>,
   points: List<Point>,
 }
+  claim is_membership(@members)
+  claim fits(@members, @density)
 
 // Returns an empty ring. hash_point is given a node and the number of one of its points, from 0.
 // Both functions should spread their results evenly over the same range, such as all of u64.
@@ -61,14 +65,27 @@ pub fn Ring.new(
   take hash_point: fn(Node, u32) -> u64,
   density: Density = default_density,
 ) -> Ring<Node, K> {
+  claim result.members.is_empty() and result.density == density
+  claim identical(result.hash_key, old hash_key) and identical(result.hash_point, old hash_point)
+
   Ring { hash_key, hash_point, density, members: [], points: [] }
 }
 
 // Returns the node's weight, which is 0 if it isn't on the ring.
-pub fn Ring.weight(self, node: Node) -> Weight { weight_of(@members, node) }
+pub fn Ring.weight(self, node: Node) -> Weight {
+  claim gives_weight(@members, node, result)
+
+  weight_of(@members, node)
+}
 
 // Adds a node, or changes its weight. A weight of 0 removes it.
 pub fn Ring.set_weight(edit self, take node: Node, weight: Weight) fails TooManyPoints {
+  spec total = total_weight(old @members) - (old self).weight(old node) + weight
+
+  claim fails == (total * @density > max_points)
+  claim if succeeds { @weight(old node) == weight } else { identical(self, old self) }
+  claim differs_only_in(old self, self, old node)
+
   next = with_weight(@members, node, weight)
   if not has_room(next, @density) { fail TooManyPoints {} }
   @adopt(next)
@@ -76,6 +93,9 @@ pub fn Ring.set_weight(edit self, take node: Node, weight: Weight) fails TooMany
 
 // Removes a node, and returns whether it was on the ring.
 pub fn Ring.remove(edit self, node: Node) -> ignorable Bool {
+  claim result == ((old self).weight(node) > 0)
+  claim @weight(node) == 0 and differs_only_in(old self, self, node)
+
   if @weight(node) == 0 { return false }
   @adopt(with_weight(@members, node, 0))
   true
@@ -84,6 +104,14 @@ pub fn Ring.remove(edit self, node: Node) -> ignorable Bool {
 // Replaces all the ring's nodes with those listed, which may be in any order. Every change passes
 // over all the points, so this is much faster than setting many weights one at a time.
 pub fn Ring.set_members(edit self, listed: [Member<Node>]) fails RepeatedNode | TooManyPoints {
+  claim fails == (repeats_a_node(listed) or not fits(listed, @density))
+  claim if succeeds {
+    every node: Node { gives_weight(listed, node, @weight(node)) }
+  }
+
+  claim if fails { identical(self, old self) }
+  claim hashes_alike(old self, self)
+
   next = in_order(listed) else fail RepeatedNode {}
   if not has_room(next, @density) { fail TooManyPoints {} }
   @adopt(next)
@@ -113,6 +141,8 @@ pub fn Ring.replicas_at(self, hash: u64, count: Count) -> List<Node> {
 fn Ring.arc_owner(self, arc: Size) -> read Node? { @members[try arc_rank(@points, arc)].node }
 
 fn has_room<Node>(next: [Member<Node>], density: Density) -> Bool {
+  claim result == fits(next, density)
+
   var room = max_points / density
   for member in next {
     if member.weight > room { return false }
@@ -124,6 +154,9 @@ fn has_room<Node>(next: [Member<Node>], density: Density) -> Bool {
 
 // Switches to another membership. Only the points that the ring doesn't have yet are hashed.
 fn Ring.adopt(edit self, take next: List<Member<Node>>) {
+  proved require is_membership(next), fits(next, @density)
+  claim identical(@members, old next) and hashes_alike(old self, self)
+
   var next_points = @kept_points(next)
   next_points.append(@added_points(next))
 
@@ -135,6 +168,8 @@ fn Ring.adopt(edit self, take next: List<Member<Node>>) {
 // Returns the points that remain in the next membership, with the ranks that their nodes have
 // there.
 fn Ring.kept_points(self, next: [Member<Node>]) -> List<Point> {
+  proved require is_membership(next), fits(next, @density)
+
   new_ranks = @members.map(member => rank_of(next, member.node))
   @points.filter_map(point => {
     rank = try new_ranks[point.rank]

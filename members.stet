@@ -7,18 +7,50 @@ pub type Weight = Int where it >= 0
 
 pub data Member<Node> { node: Node, weight: Weight = 1 }
 
+pub spec fn is_membership<Node: Ordered>(members: [Member<Node>]) -> Bool {
+  (every member in members { member.weight > 0 }) and every j in 0..members.size {
+    every i in 0..j { members[i].node < members[j].node }
+  }
+}
+
+// Whether a list gives the node this weight, taking a node that isn't listed to have a weight of 0.
+pub spec fn gives_weight<Node: Ordered>(listed: [Member<Node>], node: Node, weight: Int) -> Bool {
+  (every member in listed {
+    if member.node == node { member.weight == weight }
+  }) and (weight == 0 or any member in listed { member.node == node })
+}
+
+pub spec fn repeats_a_node<Node: Ordered>(listed: [Member<Node>]) -> Bool {
+  any j in 0..listed.size {
+    any i in 0..j { listed[i].node == listed[j].node }
+  }
+}
+
 // Returns the rank that the node has, or would have if it joined.
 fn place_of<Node: Ordered>(members: [Member<Node>], node: Node) -> Size {
+  proved require is_membership(members)
+  claim result <= members.size
+  claim every rank, member in members { (member.node < node) == (rank < result) }
+
   members.partition_point(member => member.node < node)
 }
 
 pub fn rank_of<Node: Ordered>(members: [Member<Node>], node: Node) -> Size? {
+  proved require is_membership(members)
+  claim if result is some(rank) { rank < members.size and members[rank].node == node }
+  claim every rank, member in members {
+    if member.node == node { result == rank }
+  }
+
   place = place_of(members, node)
   if place < members.size and members[place].node == node { place } else { none }
 }
 
 // Returns 0 for a node that isn't a member.
 pub fn weight_of<Node: Ordered>(members: [Member<Node>], node: Node) -> Weight {
+  proved require is_membership(members)
+  claim gives_weight(members, node, result)
+
   rank = rank_of(members, node) else return 0
   members[rank].weight
 }
@@ -29,6 +61,13 @@ pub fn with_weight<Node: Ordered + Copy + Owned>(
   take node: Node,
   weight: Weight,
 ) -> List<Member<Node>> {
+  proved require is_membership(members)
+  claim is_membership(result)
+  claim weight_of(result, old node) == weight
+  claim every other: Node {
+    other == old node or weight_of(result, other) == weight_of(members, other)
+  }
+
   var changed = copy members
   if rank_of(members, node) is some(rank) { _ = changed.remove(rank) }
   if weight > 0 {
@@ -41,6 +80,12 @@ pub fn with_weight<Node: Ordered + Copy + Owned>(
 // Turns a list in any order into a membership. Returns none if it names a node twice, since picking
 // one of the two weights would make the result depend on the order of the list.
 pub fn in_order<Node: Ordered + Copy + Owned>(listed: [Member<Node>]) -> List<Member<Node>>? {
+  claim (result is none) == repeats_a_node(listed)
+  claim if result is some(members) {
+    is_membership(members)
+      and every node: Node { gives_weight(listed, node, weight_of(members, node)) }
+  }
+
   var ordered = copy listed
   ordered.sort_with((a, b) => a.node < b.node)
   for at in 1..ordered.size {
