@@ -8,7 +8,9 @@ part moves, terms
 import ./members {
   gives_weight, in_order, is_membership, rank_of, repeats_a_node, weight_of, with_weight,
 }
-import ./points { Point, arc_end, arc_of, arc_rank, next_ranks, scan_to_arc }
+import ./points {
+  Point, arc_end, arc_of, arc_rank, distance, is_ascending, next_ranks, scan_to_arc,
+}
 
 // A node's share of the keys, relative to the others. A node whose weight is 0 isn't on the ring.
 pub type Weight = members.Weight
@@ -57,6 +59,10 @@ pub type Ring<Node: Ordered + Key + Copy + Owned, K> {
 }
   claim is_membership(@members)
   claim fits(@members, @density)
+  claim is_ascending(@points)
+  // The ring has just the points that its members' weights give them.
+  claim every point in @points { is_due(point, @members, @density, @hash_point) }
+  claim has_all_due(@points, @members, @density)
 
 // Returns an empty ring. hash_point is given a node and the number of one of its points, from 0.
 // Both functions should spread their results evenly over the same range, such as all of u64.
@@ -121,10 +127,19 @@ pub fn Ring.set_members(edit self, listed: [Member<Node>]) fails RepeatedNode | 
 pub fn Ring.hash_of(self, key: K) -> u64 { @hash_key(key) }
 
 // Returns the node that the key belongs to, or none if the ring is empty.
-pub fn Ring.owner(self, key: K) -> read Node? { @owner_at(@hash_of(key)) }
+pub fn Ring.owner(self, key: K) -> read Node? {
+  claim result == @owner_at(@hash_key(key))
+
+  @owner_at(@hash_of(key))
+}
 
 // Returns the owner of the keys that have this hash, or none if the ring is empty.
-pub fn Ring.owner_at(self, hash: u64) -> read Node? { @arc_owner(arc_of(@points, hash)) }
+pub fn Ring.owner_at(self, hash: u64) -> read Node? {
+  claim (result is none) == @members.is_empty()
+  claim if result is some(node) { @is_next(hash, node, []) }
+
+  @arc_owner(arc_of(@points, hash))
+}
 
 // Returns the key's owner, followed by the other nodes in the order that a walk onward around the
 // ring first meets them. The list has `count` nodes, or all of them if the ring has fewer.
@@ -169,6 +184,12 @@ fn Ring.adopt(edit self, take next: List<Member<Node>>) {
 // there.
 fn Ring.kept_points(self, next: [Member<Node>]) -> List<Point> {
   proved require is_membership(next), fits(next, @density)
+  claim every point in result { is_due(point, next, @density, @hash_point) }
+  claim every rank, member in next {
+    every number in 0..min(member.weight, @weight(member.node)) * @density {
+      lists(result, rank, number)
+    }
+  }
 
   new_ranks = @members.map(member => rank_of(next, member.node))
   @points.filter_map(point => {
@@ -180,6 +201,13 @@ fn Ring.kept_points(self, next: [Member<Node>]) -> List<Point> {
 
 // Returns the points of the nodes that join, and the extra points of those whose weight rises.
 fn Ring.added_points(self, next: [Member<Node>]) -> List<Point> {
+  claim every point in result { is_due(point, next, @density, @hash_point) }
+  claim every rank, member in next {
+    every number in @weight(member.node) * @density..member.weight * @density {
+      lists(result, rank, number)
+    }
+  }
+
   var added = List<Point>()
   for rank, member in next {
     for number in @weight(member.node) * @density..member.weight * @density {

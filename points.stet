@@ -9,8 +9,26 @@
 // which keeps the outcome from depending on which node joined first.
 pub data Point is Ordered { hash: u64, rank: u32, number: u32 }
 
+pub spec fn is_ascending(points: [Point]) -> Bool {
+  every j in 0..points.size {
+    every i in 0..j { points[i] <= points[j] }
+  }
+}
+
+pub spec fn is_arc_of(points: [Point], hash: u64, arc: Int) -> Bool {
+  0 <= arc <= points.size and every at, point in points { (point.hash < hash) == (at < arc) }
+}
+
+// How far it is from one hash onward around the ring to another.
+pub spec fn distance(from: u64, to: u64) -> Int {
+  if from <= to { to - from } else { to - from + (1 << 64) }
+}
+
 // Returns the arc that has the hash.
 pub fn arc_of(points: [Point], hash: u64) -> Size {
+  proved require is_ascending(points)
+  claim is_arc_of(points, hash, result)
+
   points.partition_point(point => point.hash < hash)
 }
 
@@ -35,6 +53,8 @@ pub fn arc_rank(points: [Point], arc: Size) -> u32? {
 // Walks onward from the hash, and returns the first `count` different ranks that it meets. It
 // returns fewer if a whole lap doesn't have that many.
 pub fn next_ranks(points: [Point], hash: u64, count: Size) -> List<u32> {
+  proved require is_ascending(points)
+
   start = arc_of(points, hash)
   var ranks = Set<u32>()
   for step in 0..points.size {

@@ -29,3 +29,49 @@ pub spec fn differs_only_in<Node: Ordered + Key + Copy + Owned, K>(
 ) -> Bool {
   hashes_alike(a, b) and every other: Node { other == node or a.weight(other) == b.weight(other) }
 }
+
+// Whether the node has a point with this number, which depends on no other node's weight.
+pub spec fn Ring.has_point(self, node: Node, number: u32) -> Bool {
+  number < @weight(node) * @density
+}
+
+// Whether a walk from the hash meets this point before those of the nodes that aren't skipped. If
+// points collide, it meets the least node's first.
+pub spec fn Ring.is_next_point(self, hash: u64, node: Node, number: u32, skipped: [Node]) -> Bool {
+  @has_point(node, number) and every other: Node {
+    every other_number: u32 {
+      if @has_point(other, other_number) and not skipped.has(other) {
+        near = distance(hash, @hash_point(node, number))
+        far = distance(hash, @hash_point(other, other_number))
+        near < far or (near == far and node <= other)
+      }
+    }
+  }
+}
+
+// Whether this is the first node that a walk from the hash meets, apart from those that it skips.
+pub spec fn Ring.is_next(self, hash: u64, node: Node, skipped: [Node]) -> Bool {
+  not skipped.has(node) and any number: u32 { @is_next_point(hash, node, number, skipped) }
+}
+
+// Whether the point is one that a member's weight gives it.
+spec fn is_due<Node>(
+  point: Point,
+  listed: [Member<Node>],
+  density: Density,
+  hash_point: fn(Node, u32) -> u64,
+) -> Bool {
+  point.rank < listed.size
+    and point.number < listed[point.rank].weight * density
+    and point.hash == hash_point(listed[point.rank].node, point.number)
+}
+
+spec fn lists(placed: [Point], rank: Int, number: Int) -> Bool {
+  any point in placed { point.rank == rank and point.number == number }
+}
+
+spec fn has_all_due<Node>(placed: [Point], listed: [Member<Node>], density: Density) -> Bool {
+  every rank, member in listed {
+    every number in 0..member.weight * density { lists(placed, rank, number) }
+  }
+}
