@@ -1,0 +1,41 @@
+// Laws about several calls, which say what must never happen to a user's keys. This file is only
+// here for its proofs, so the package's users can't import it.
+import ./hashring { Ring, Weight, hashes_alike }
+
+pub type AnyRing = Ring<Int, Int>
+
+// However two rings differ, a key moves only off a node that shrank or onto one that grew.
+pub proof fn no_needless_move(before: AnyRing, after: AnyRing, key: Int) {
+  require hashes_alike(before, after)
+  claim if before.owner(key) is some(from) and after.owner(key) is some(to) and from != to {
+    after.weight(from) < before.weight(from) or after.weight(to) > before.weight(to)
+  }
+}
+
+// Rings with the same weights agree on every key, however they were built.
+pub proof fn same_weights_same_owner(a: AnyRing, b: AnyRing, key: Int) {
+  require hashes_alike(a, b), every node: Int { a.weight(node) == b.weight(node) }
+  claim a.owner(key) == b.owner(key)
+
+  no_needless_move(a, b, key)
+}
+
+// Adding a node or raising its weight moves keys only onto it, and lowering its weight moves only
+// keys that it held.
+pub fn change_weight(edit ring: AnyRing, node: Int, weight: Weight, key: Int) {
+  claim if ring.owner(key) != (old ring).owner(key) {
+    (weight > (old ring).weight(node) and ring.owner(key) == node)
+      or (weight < (old ring).weight(node) and (old ring).owner(key) == node)
+  }
+
+  ring.set_weight(node, weight)
+  proof no_needless_move(old ring, ring, key)
+}
+
+// Removing a node moves the keys that it held, and no others.
+pub fn remove_node(edit ring: AnyRing, node: Int, key: Int) {
+  claim (ring.owner(key) != (old ring).owner(key)) == ((old ring).owner(key) == node)
+
+  ring.remove(node)
+  proof no_needless_move(old ring, ring, key)
+}
