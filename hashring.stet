@@ -9,7 +9,7 @@ import ./members {
   gives_weight, in_order, is_membership, rank_of, repeats_a_node, weight_of, with_weight,
 }
 import ./points {
-  Point, arc_end, arc_of, arc_rank, distance, is_ascending, next_ranks, scan_to_arc,
+  Point, arc_end, arc_of, arc_rank, distance, is_ascending, is_met_first, next_ranks, scan_to_arc,
 }
 
 // A node's share of the keys, relative to the others. A node whose weight is 0 isn't on the ring.
@@ -138,7 +138,18 @@ pub fn Ring.owner_at(self, hash: u64) -> read Node? {
   claim (result is none) == @members.is_empty()
   claim if result is some(node) { @is_next(hash, node, []) }
 
-  @arc_owner(arc_of(@points, hash))
+  arc = arc_of(@points, hash)
+  proof if not @points.is_empty() {
+    first_point_gives_next_node(
+      self,
+      hash,
+      @points[if arc < @points.size { arc } else { 0 }],
+      [],
+      [],
+    )
+  }
+
+  @arc_owner(arc)
 }
 
 // Returns the key's owner, followed by the other nodes in the order that a walk onward around the

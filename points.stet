@@ -24,6 +24,15 @@ pub spec fn distance(from: u64, to: u64) -> Int {
   if from <= to { to - from } else { to - from + (1 << 64) }
 }
 
+// Whether a walk from the hash meets this point first, apart from those whose ranks it skips.
+pub spec fn is_met_first(points: [Point], hash: u64, point: Point, skipped: [u32]) -> Bool {
+  points.has(point) and not skipped.has(point.rank) and every other in points {
+    near = distance(hash, point.hash)
+    far = distance(hash, other.hash)
+    skipped.has(other.rank) or near < far or (near == far and point.rank <= other.rank)
+  }
+}
+
 // Returns the arc that has the hash.
 pub fn arc_of(points: [Point], hash: u64) -> Size {
   proved require is_ascending(points)
@@ -35,6 +44,9 @@ pub fn arc_of(points: [Point], hash: u64) -> Size {
 // Returns the arc that has the hash, by scanning from an arc that isn't past it. A sweep of the
 // whole ring takes linear time this way.
 pub fn scan_to_arc(points: [Point], from: Size, hash: u64) -> Size {
+  proved require is_ascending(points), from <= arc_of(points, hash)
+  claim result == arc_of(points, hash)
+
   var arc = from
   while arc < points.size and points[arc].hash < hash { arc += 1 }
   arc

@@ -1,6 +1,6 @@
 // Laws about several calls, which say what must never happen to a user's keys. This file is only
 // here for its proofs, so the package's users can't import it.
-import ./hashring { Ring, Weight, hashes_alike }
+import ./hashring { Density, Ring, Weight, hashes_alike, ring_with_hashes }
 
 pub type AnyRing = Ring<Int, Int>
 
@@ -18,6 +18,25 @@ pub proof fn same_weights_same_owner(a: AnyRing, b: AnyRing, key: Int) {
   claim a.owner(key) == b.owner(key)
 
   no_needless_move(a, b, key)
+}
+
+// Two nodes can join a new ring in either order, whatever the hashes are.
+pub fn join_in_both_orders(
+  key_hashes: Map<Int, u64>,
+  point_hashes: Map<(Int, u32), u64>,
+  density: Density,
+  key: Int,
+) -> Bool {
+  claim if succeeds { result }
+
+  var a = ring_with_hashes(key_hashes, point_hashes, density)
+  var b = copy a
+  a.set_weight(1, 2)
+  a.set_weight(2, 3)
+  b.set_weight(2, 3)
+  b.set_weight(1, 2)
+  proof same_weights_same_owner(a, b, key)
+  a.owner(key) == b.owner(key)
 }
 
 // Adding a node or raising its weight moves keys only onto it, and lowering its weight moves only
