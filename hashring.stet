@@ -3,13 +3,14 @@
 
 pub module
 
-part moves, terms
+part moves, terms, proofs/ring
 
 import ./members {
   gives_weight, in_order, is_membership, rank_of, repeats_a_node, weight_of, with_weight,
 }
 import ./points {
-  Point, arc_end, arc_of, arc_rank, distance, is_ascending, is_met_first, next_ranks, scan_to_arc,
+  Point, arc_end, arc_of, arc_rank, distance, is_ascending, is_met_first, is_walk, next_ranks,
+  scan_to_arc,
 }
 
 // A node's share of the keys, relative to the others. A node whose weight is 0 isn't on the ring.
@@ -155,13 +156,22 @@ pub fn Ring.owner_at(self, hash: u64) -> read Node? {
 // Returns the key's owner, followed by the other nodes in the order that a walk onward around the
 // ring first meets them. The list has `count` nodes, or all of them if the ring has fewer.
 pub fn Ring.replicas(self, key: K, count: Count) -> List<Node> {
+  claim result == @replicas_at(@hash_key(key), count)
+
   @replicas_at(@hash_of(key), count)
 }
 
 // Returns the replicas of the keys that have this hash.
 pub fn Ring.replicas_at(self, hash: u64, count: Count) -> List<Node> {
+  claim result.size == min(count, @members.size)
+  claim every at, node in result { @is_next(hash, node, result[..at]) }
+
   // Asking for no more nodes than there are lets the walk stop before it has made a whole lap.
-  next_ranks(@points, hash, min(count, @members.size)).map(rank => @members[rank].node)
+  ranks = next_ranks(@points, hash, min(count, @members.size))
+  nodes = ranks.map(rank => @members[rank].node)
+  proof walk_gives_replicas(self, hash, ranks, nodes)
+  proof full_lap_meets_all(self, ranks)
+  nodes
 }
 
 fn Ring.arc_owner(self, arc: Size) -> read Node? { @members[try arc_rank(@points, arc)].node }

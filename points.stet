@@ -33,6 +33,15 @@ pub spec fn is_met_first(points: [Point], hash: u64, point: Point, skipped: [u32
   }
 }
 
+// Whether each of these ranks is the next different one that a walk from the hash meets.
+pub spec fn is_walk(points: [Point], hash: u64, ranks: [u32]) -> Bool {
+  every at, rank in ranks {
+    any point in points {
+      point.rank == rank and is_met_first(points, hash, point, ranks[..at])
+    }
+  }
+}
+
 // Returns the arc that has the hash.
 pub fn arc_of(points: [Point], hash: u64) -> Size {
   proved require is_ascending(points)
@@ -66,12 +75,22 @@ pub fn arc_rank(points: [Point], arc: Size) -> u32? {
 // returns fewer if a whole lap doesn't have that many.
 pub fn next_ranks(points: [Point], hash: u64, count: Size) -> List<u32> {
   proved require is_ascending(points)
+  claim is_walk(points, hash, result) and result.size <= count
+  claim result.size == count or every point in points { result.has(point.rank) }
 
   start = arc_of(points, hash)
   var ranks = Set<u32>()
   for step in 0..points.size {
+    invariant ranks.size <= count and is_walk(points, hash, ranks.keys())
+    invariant every passed, point in points {
+      if start <= passed < start + step or passed < start + step - points.size {
+        ranks.has(point.rank)
+      }
+    }
+
     if ranks.size == count { break }
     at = if start + step < points.size { start + step } else { start + step - points.size }
+    prove ranks.has(points[at].rank) or is_met_first(points, hash, points[at], ranks.keys())
     ranks.add(points[at].rank)
   }
 

@@ -1,6 +1,6 @@
 // Laws about several calls, which say what must never happen to a user's keys. This file is only
 // here for its proofs, so the package's users can't import it.
-import ./hashring { Density, Ring, Weight, hashes_alike, ring_with_hashes }
+import ./hashring { Count, Density, Ring, Weight, hashes_alike, ring_with_hashes }
 
 pub type AnyRing = Ring<Int, Int>
 
@@ -18,6 +18,70 @@ pub proof fn same_weights_same_owner(a: AnyRing, b: AnyRing, key: Int) {
   claim a.owner(key) == b.owner(key)
 
   no_needless_move(a, b, key)
+}
+
+// They agree on its replicas too.
+pub proof fn same_weights_same_replicas(a: AnyRing, b: AnyRing, key: Int, count: Count) {
+  require hashes_alike(a, b), every node: Int { a.weight(node) == b.weight(node) }
+  claim if a.replicas(key, count) returns ours and b.replicas(key, count) returns theirs {
+    ours == theirs
+  }
+
+  same_weights_same_members(a, b)
+  if a.replicas(key, count) returns ours and b.replicas(key, count) returns theirs {
+    one_walk_from_a_hash(a, b, a.hash_of(key), ours, theirs)
+  }
+}
+
+proof fn same_weights_same_members(a: AnyRing, b: AnyRing) {
+  require every node: Int { a.weight(node) == b.weight(node) }
+  claim a.members == b.members
+
+  prove every member in a.members {
+    a.weight(member.node) == member.weight and b.members.has(member)
+  }
+
+  prove every member in b.members {
+    b.weight(member.node) == member.weight and a.members.has(member)
+  }
+
+  same_members_sorted(a.members, b.members, (x, y) => x.node < y.node)
+}
+
+proof fn one_walk_from_a_hash(a: AnyRing, b: AnyRing, hash: u64, ours: [Int], theirs: [Int]) {
+  require hashes_alike(a, b), every node: Int { a.weight(node) == b.weight(node) }
+  require every at, node in ours { a.is_next(hash, node, ours[..at]) }
+  require every at, node in theirs { b.is_next(hash, node, theirs[..at]) }
+  require ours.size == theirs.size
+  decreases ours.size
+  claim ours == theirs
+
+  if ours.size > 0 {
+    last = ours.size - 1
+    one_walk_from_a_hash(a, b, hash, ours[..last], theirs[..last])
+    one_node_is_next(a, b, hash, ours[last], theirs[last], ours[..last])
+  }
+}
+
+proof fn one_node_is_next(
+  a: AnyRing,
+  b: AnyRing,
+  hash: u64,
+  ours: Int,
+  theirs: Int,
+  skipped: [Int],
+) {
+  require hashes_alike(a, b), every node: Int { a.weight(node) == b.weight(node) }
+  require a.is_next(hash, ours, skipped), b.is_next(hash, theirs, skipped)
+  claim ours == theirs
+}
+
+// A replica list starts with the owner, and has only nodes that are on the ring, each once.
+pub proof fn replicas_are_sound(ring: AnyRing, key: Int, count: Count) {
+  claim if ring.replicas(key, count) returns replicas {
+    (count == 0 or replicas.first() == ring.owner(key))
+      and every node in replicas { ring.weight(node) > 0 and replicas.count_of(node) == 1 }
+  }
 }
 
 // Two nodes can join a new ring in either order, whatever the hashes are.

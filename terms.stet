@@ -101,40 +101,3 @@ pub spec fn are_tidy<Node: Equal>(moves: [Move<Node>]) -> Bool {
       and (earlier.last + 1 < later.first or earlier.from != later.from or earlier.to != later.to)
   }
 }
-
-// The first point that a walk meets belongs to the first node that it meets.
-proof fn first_point_gives_next_node<Node: Ordered + Key + Copy + Owned, K>(
-  ring: Ring<Node, K>,
-  hash: u64,
-  point: Point,
-  ranks: [u32],
-  nodes: [Node],
-) {
-  require is_met_first(ring.points, hash, point, ranks)
-  require ranks.size == nodes.size
-  require every at, rank in ranks {
-    rank < ring.members.size and nodes[at] == ring.members[rank].node
-  }
-
-  claim point.rank < ring.members.size and ring.is_next(hash, ring.members[point.rank].node, nodes)
-
-  prove ring.is_next_point(hash, ring.members[point.rank].node, point.number, nodes)
-}
-
-fn listed_key_hash(key: Int, hashes: Map<Int, u64>) -> u64 { hashes.get(key) else 0 }
-
-fn listed_point_hash(node: Int, number: u32, hashes: Map<(Int, u32), u64>) -> u64 {
-  hashes.get((node, number)) else 0
-}
-
-// Returns an empty ring whose hashes are looked up in tables, and so can be anything at all.
-//
-// It's here and not in proved.stet because the ring's claims are checked for Int in each of this
-// project's programs, and can't be checked in one that has no hash functions for Int.
-internal fn ring_with_hashes(
-  key_hashes: Map<Int, u64>,
-  point_hashes: Map<(Int, u32), u64>,
-  density: Density,
-) -> Ring<Int, Int> {
-  Ring<Int, Int>.new(listed_key_hash(_, key_hashes), listed_point_hash(_, _, point_hashes), density)
-}

@@ -1,0 +1,73 @@
+// What the prover needs to check the ring's claims.
+
+part of hashring
+
+// The first point that a walk meets belongs to the first node that it meets.
+proof fn first_point_gives_next_node<Node: Ordered + Key + Copy + Owned, K>(
+  ring: Ring<Node, K>,
+  hash: u64,
+  point: Point,
+  ranks: [u32],
+  nodes: [Node],
+) {
+  require is_met_first(ring.points, hash, point, ranks)
+  require ranks.size == nodes.size
+  require every at, rank in ranks {
+    rank < ring.members.size and nodes[at] == ring.members[rank].node
+  }
+
+  claim point.rank < ring.members.size and ring.is_next(hash, ring.members[point.rank].node, nodes)
+
+  prove ring.is_next_point(hash, ring.members[point.rank].node, point.number, nodes)
+}
+
+proof fn walk_gives_replicas<Node: Ordered + Key + Copy + Owned, K>(
+  ring: Ring<Node, K>,
+  hash: u64,
+  ranks: [u32],
+  nodes: [Node],
+) {
+  require is_walk(ring.points, hash, ranks), ranks.size == nodes.size
+  require every at, rank in ranks {
+    rank < ring.members.size and nodes[at] == ring.members[rank].node
+  }
+
+  claim every at, node in nodes { ring.is_next(hash, node, nodes[..at]) } by {
+    if ring.points.first_where(
+      point => point.rank == ranks[at] and is_met_first(ring.points, hash, point, ranks[..at])
+    ) is some(point) {
+      first_point_gives_next_node(ring, hash, point, ranks[..at], nodes[..at])
+    }
+  }
+}
+
+// Every member has a point, so a walk that has met each point's rank has met them all.
+proof fn full_lap_meets_all<Node: Ordered + Key + Copy + Owned, K>(
+  ring: Ring<Node, K>,
+  ranks: [u32],
+) {
+  claim if every point in ring.points { ranks.has(point.rank) } {
+    ranks.size >= ring.members.size
+  } by {
+    prove every rank in 0..ring.members.size { lists(ring.points, rank, 0) }
+    pigeonhole(range_list(0, ring.members.size), rank => rank, ranks.map(rank => Int(rank)))
+  }
+}
+
+fn listed_key_hash(key: Int, hashes: Map<Int, u64>) -> u64 { hashes.get(key) else 0 }
+
+fn listed_point_hash(node: Int, number: u32, hashes: Map<(Int, u32), u64>) -> u64 {
+  hashes.get((node, number)) else 0
+}
+
+// Returns an empty ring whose hashes are looked up in tables, and so can be anything at all.
+//
+// It's here and not in proved.stet because the ring's claims are checked for Int in each of this
+// project's programs, and can't be checked in one that has no hash functions for Int.
+internal fn ring_with_hashes(
+  key_hashes: Map<Int, u64>,
+  point_hashes: Map<(Int, u32), u64>,
+  density: Density,
+) -> Ring<Int, Int> {
+  Ring<Int, Int>.new(listed_key_hash(_, key_hashes), listed_point_hash(_, _, point_hashes), density)
+}
