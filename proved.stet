@@ -1,6 +1,6 @@
 // Laws about several calls, which say what must never happen to a user's keys. This file is only
 // here for its proofs, so the package's users can't import it.
-import ./hashring { Count, Density, Ring, Weight, hashes_alike, ring_with_hashes }
+import ./hashring { Count, Density, Member, Ring, Weight, hashes_alike, ring_with_hashes }
 
 pub type AnyRing = Ring<Int, Int>
 
@@ -121,4 +121,27 @@ pub fn remove_node(edit ring: AnyRing, node: Int, key: Int) {
 
   ring.remove(node)
   proof no_needless_move(old ring, ring, key)
+}
+
+// No call panics or runs forever, as long as the hash functions don't.
+//
+// This is a claim and not a `must` line in hashring.stet, which would stop the release of any user
+// whose hash function has a guard.
+pub fn make_every_call(
+  edit ring: AnyRing,
+  other: AnyRing,
+  listed: [Member<Int>],
+  node: Int,
+  weight: Weight,
+  key: Int,
+  count: Count,
+) {
+  claim never panics
+  claim terminates
+
+  _ = (ring.weight(node), ring.owner(key), ring.replicas(key, count))
+  _ = ring.moves_to(other) catch _ { [] }
+  ring.remove(node)
+  ring.set_weight(node, weight) catch _ {}
+  ring.set_members(listed) catch _ {}
 }
