@@ -1,5 +1,8 @@
 // A consistent hash ring, which shares keys among a changing set of weighted nodes and moves few of
 // them when that set changes.
+//
+// The package's helpers say `claim if …` and never `proved require`, since each program that
+// imported it would have to prove those again for its own types.
 
 pub module
 
@@ -96,7 +99,7 @@ pub fn Ring.set_weight(edit self, take node: Node, weight: Weight) fails TooMany
 
   next = with_weight(@members, node, weight)
   if not has_room(next, @density) { fail TooManyPoints {} }
-  @adopt(next)
+  (@points, @members) = (@points_for(next), next)
 }
 
 // Removes a node, and returns whether it was on the ring.
@@ -105,7 +108,8 @@ pub fn Ring.remove(edit self, node: Node) -> ignorable Bool {
   claim @weight(node) == 0 and differs_only_in(old self, self, node)
 
   if @weight(node) == 0 { return false }
-  @adopt(with_weight(@members, node, 0))
+  next = with_weight(@members, node, 0)
+  (@points, @members) = (@points_for(next), next)
   true
 }
 
@@ -122,7 +126,7 @@ pub fn Ring.set_members(edit self, listed: [Member<Node>]) fails RepeatedNode | 
 
   next = in_order(listed) else fail RepeatedNode {}
   if not has_room(next, @density) { fail TooManyPoints {} }
-  @adopt(next)
+  (@points, @members) = (@points_for(next), next)
 }
 
 // Returns the key's position on the ring.
@@ -190,27 +194,31 @@ fn has_room<Node>(next: [Member<Node>], density: Density) -> Bool {
   true
 }
 
-// Switches to another membership. Only the points that the ring doesn't have yet are hashed.
-fn Ring.adopt(edit self, take next: List<Member<Node>>) {
-  proved require is_membership(next), fits(next, @density)
-  claim identical(@members, old next) and hashes_alike(old self, self)
+// Returns the points of another membership. Only those that the ring doesn't have yet are hashed.
+// This and its helpers are inline so that the prover sees their callers' check for room.
+inline fn Ring.points_for(self, next: [Member<Node>]) -> List<Point> {
+  claim is_ascending(result)
+  claim if @can_hold(next) {
+    @are_due(result, next) and has_all_due(result, next, @density)
+  }
 
-  var next_points = @kept_points(next)
-  next_points.append(@added_points(next))
+  var placed = @kept_points(next)
+  placed.append(@added_points(next))
 
   // The kept points are still in order, which the sort takes advantage of.
-  next_points.sort()
-  (@members, @points) = (next, next_points)
+  placed.sort()
+  placed
 }
 
 // Returns the points that remain in the next membership, with the ranks that their nodes have
 // there.
-fn Ring.kept_points(self, next: [Member<Node>]) -> List<Point> {
-  proved require is_membership(next), fits(next, @density)
-  claim every point in result { is_due(point, next, @density, @hash_point) }
-  claim every rank, member in next {
-    every number in 0..min(member.weight, @weight(member.node)) * @density {
-      lists(result, rank, number)
+inline fn Ring.kept_points(self, next: [Member<Node>]) -> List<Point> {
+  claim if @can_hold(next) { @are_due(result, next) }
+  claim if @can_hold(next) {
+    every rank, member in next {
+      every number in 0..min(member.weight, @weight(member.node)) * @density {
+        lists(result, rank, number)
+      }
     }
   }
 
@@ -223,12 +231,13 @@ fn Ring.kept_points(self, next: [Member<Node>]) -> List<Point> {
 }
 
 // Returns the points of the nodes that join, and the extra points of those whose weight rises.
-fn Ring.added_points(self, next: [Member<Node>]) -> List<Point> {
-  proved require is_membership(next), fits(next, @density)
-  claim every point in result { is_due(point, next, @density, @hash_point) }
-  claim every rank, member in next {
-    every number in @weight(member.node) * @density..member.weight * @density {
-      lists(result, rank, number)
+inline fn Ring.added_points(self, next: [Member<Node>]) -> List<Point> {
+  claim if @can_hold(next) { @are_due(result, next) }
+  claim if @can_hold(next) {
+    every rank, member in next {
+      every number in @weight(member.node) * @density..member.weight * @density {
+        lists(result, rank, number)
+      }
     }
   }
 

@@ -28,18 +28,18 @@ pub spec fn repeats_a_node<Node: Ordered>(listed: [Member<Node>]) -> Bool {
 
 // Returns the rank that the node has, or would have if it joined.
 fn place_of<Node: Ordered>(members: [Member<Node>], node: Node) -> Size {
-  proved require is_membership(members)
   claim result <= members.size
-  claim every rank, member in members { (member.node < node) == (rank < result) }
+  claim if is_membership(members) {
+    every rank, member in members { (member.node < node) == (rank < result) }
+  }
 
   members.partition_point(member => member.node < node)
 }
 
 pub fn rank_of<Node: Ordered>(members: [Member<Node>], node: Node) -> Size? {
-  proved require is_membership(members)
   claim if result is some(rank) { rank < members.size and members[rank].node == node }
   claim every rank, member in members {
-    if member.node == node { result == rank }
+    if is_membership(members) and member.node == node { result == rank }
   }
 
   place = place_of(members, node)
@@ -48,8 +48,7 @@ pub fn rank_of<Node: Ordered>(members: [Member<Node>], node: Node) -> Size? {
 
 // Returns 0 for a node that isn't a member.
 pub fn weight_of<Node: Ordered>(members: [Member<Node>], node: Node) -> Weight {
-  proved require is_membership(members)
-  claim gives_weight(members, node, result)
+  claim if is_membership(members) { gives_weight(members, node, result) }
 
   rank = rank_of(members, node) else return 0
   members[rank].weight
@@ -61,11 +60,14 @@ pub fn with_weight<Node: Ordered + Copy + Owned>(
   take node: Node,
   weight: Weight,
 ) -> List<Member<Node>> {
-  proved require is_membership(members)
-  claim is_membership(result)
-  claim weight_of(result, old node) == weight
-  claim every other: Node {
-    other == old node or weight_of(result, other) == weight_of(members, other)
+  claim if is_membership(members) {
+    is_membership(result) and weight_of(result, old node) == weight
+  }
+
+  claim if is_membership(members) {
+    every other: Node {
+      other == old node or weight_of(result, other) == weight_of(members, other)
+    }
   }
 
   var changed = copy members

@@ -44,8 +44,7 @@ pub spec fn is_walk(points: [Point], hash: u64, ranks: [u32]) -> Bool {
 
 // Returns the arc that has the hash.
 pub fn arc_of(points: [Point], hash: u64) -> Size {
-  proved require is_ascending(points)
-  claim is_arc_of(points, hash, result)
+  claim if is_ascending(points) { is_arc_of(points, hash, result) }
 
   points.partition_point(point => point.hash < hash)
 }
@@ -53,8 +52,7 @@ pub fn arc_of(points: [Point], hash: u64) -> Size {
 // Returns the arc that has the hash, by scanning from an arc that isn't past it. A sweep of the
 // whole ring takes linear time this way.
 pub fn scan_to_arc(points: [Point], from: Size, hash: u64) -> Size {
-  proved require is_ascending(points), from <= arc_of(points, hash)
-  claim result == arc_of(points, hash)
+  claim if is_ascending(points) and from <= arc_of(points, hash) { result == arc_of(points, hash) }
 
   var arc = from
   while arc < points.size and points[arc].hash < hash { arc += 1 }
@@ -74,14 +72,15 @@ pub fn arc_rank(points: [Point], arc: Size) -> u32? {
 // Walks onward from the hash, and returns the first `count` different ranks that it meets. It
 // returns fewer if a whole lap doesn't have that many.
 pub fn next_ranks(points: [Point], hash: u64, count: Size) -> List<u32> {
-  proved require is_ascending(points)
-  claim is_walk(points, hash, result) and result.size <= count
+  claim if is_ascending(points) { is_walk(points, hash, result) }
+  claim result.size <= count
   claim result.size == count or every point in points { result.has(point.rank) }
 
   start = arc_of(points, hash)
   var ranks = Set<u32>()
   for step in 0..points.size {
-    invariant ranks.size <= count and is_walk(points, hash, ranks.keys())
+    invariant ranks.size <= count
+    invariant if is_ascending(points) { is_walk(points, hash, ranks.keys()) }
     invariant every passed, point in points {
       if start <= passed < start + step or passed < start + step - points.size {
         ranks.has(point.rank)
@@ -90,7 +89,10 @@ pub fn next_ranks(points: [Point], hash: u64, count: Size) -> List<u32> {
 
     if ranks.size == count { break }
     at = if start + step < points.size { start + step } else { start + step - points.size }
-    prove ranks.has(points[at].rank) or is_met_first(points, hash, points[at], ranks.keys())
+    prove if is_ascending(points) and not ranks.has(points[at].rank) {
+      is_met_first(points, hash, points[at], ranks.keys())
+    }
+
     ranks.add(points[at].rank)
   }
 

@@ -66,6 +66,14 @@ spec fn is_due<Node>(
     and point.hash == hash_point(listed[point.rank].node, point.number)
 }
 
+spec fn Ring.are_due(self, placed: [Point], listed: [Member<Node>]) -> Bool {
+  every point in placed { is_due(point, listed, @density, @hash_point) }
+}
+
+spec fn Ring.can_hold(self, listed: [Member<Node>]) -> Bool {
+  is_membership(listed) and fits(listed, @density)
+}
+
 spec fn lists(placed: [Point], rank: Int, number: Int) -> Bool {
   any point in placed { point.rank == rank and point.number == number }
 }
