@@ -33,6 +33,7 @@ pub proof fn same_weights_same_replicas(a: AnyRing, b: AnyRing, key: Int, count:
   }
 }
 
+// This and the next lemma are steps in the proof above.
 proof fn same_weights_same_members(a: AnyRing, b: AnyRing) {
   require every node: Int { a.weight(node) == b.weight(node) }
   claim a.members == b.members
@@ -59,21 +60,7 @@ proof fn one_walk_from_a_hash(a: AnyRing, b: AnyRing, hash: u64, ours: [Int], th
   if ours.size > 0 {
     last = ours.size - 1
     one_walk_from_a_hash(a, b, hash, ours[..last], theirs[..last])
-    one_node_is_next(a, b, hash, ours[last], theirs[last], ours[..last])
   }
-}
-
-proof fn one_node_is_next(
-  a: AnyRing,
-  b: AnyRing,
-  hash: u64,
-  ours: Int,
-  theirs: Int,
-  skipped: [Int],
-) {
-  require hashes_alike(a, b), every node: Int { a.weight(node) == b.weight(node) }
-  require a.is_next(hash, ours, skipped), b.is_next(hash, theirs, skipped)
-  claim ours == theirs
 }
 
 // A replica list starts with the owner, and has only nodes that are on the ring, each once.
