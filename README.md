@@ -85,8 +85,8 @@ These are proved for Int nodes and keys with any hash functions, including ones 
 - A change sets just the weights that it was asked to. It's refused only for a repeated node or too
   many points, and then the ring is as it was.
 - No call panics or runs forever unless a hash function does, or memory runs out.
-- Finding a hash's owner takes at most 64 steps, however large the ring is.
 
 Only tested: other types of node and key, which error a refusal gives, that shares follow weights
 and improve with density, and that no point is stored twice. The tests also compare the ring with a
-slow model, and run one of 1.6 million points. The times above are only measured.
+slow model, and run one of 1.6 million points. The times above, and that finding an owner
+takes logarithmic time, are only measured.

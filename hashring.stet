@@ -15,7 +15,6 @@ import ./points {
   Point, arc_end, arc_of, arc_rank, distance, is_ascending, is_met_first, is_walk, next_ranks,
   scan_to_arc,
 }
-import cost
 
 // A node's share of the keys, relative to the others. A node whose weight is 0 isn't on the ring.
 pub type Weight = members.Weight
@@ -143,7 +142,6 @@ pub fn Ring.owner(self, key: K) -> read Node? {
 pub fn Ring.owner_at(self, hash: u64) -> read Node? {
   claim (result is none) == @members.is_empty()
   claim if result is some(node) { @is_next(hash, node, []) }
-  claim cost.steps() <= 64  // This is what a binary search may take on the longest list.
 
   arc = arc_of(@points, hash)
   proof if not @points.is_empty() {

@@ -112,8 +112,8 @@ pub fn remove_node(edit ring: AnyRing, node: Int, key: Int) {
 
 // No call panics or runs forever, as long as the hash functions don't.
 //
-// This is a claim and not a `must` line in hashring.stet, which would stop the release of any user
-// whose hash function has a guard.
+// This is a claim and not a `must` line in hashring.stet, which each user's release would have to
+// prove again, and might fail to.
 pub fn make_every_call(
   edit ring: AnyRing,
   other: AnyRing,
