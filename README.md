@@ -37,7 +37,7 @@ demo/main.stet is a longer example, which counts the entries that move when a se
 | `Ring<Node, K>.new(hash_key, hash_point, density = 160)` | Makes an empty ring. A node gets `weight * density` points, which are numbered from 0. |
 | `set_weight(node, weight)` | Adds a node or changes its weight. A weight of 0 removes it. |
 | `remove(node)` | Removes a node, and returns whether it was there. |
-| `set_members(list)` | Replaces all the nodes at once, which is the fast way to build a large ring. It fails with `RepeatedNode` if a node is listed twice. |
+| `set_members(list)` | Replaces all the nodes at once, which is the fast way to build a large ring. It fails with `RepeatedNode` if a node is listed twice, even if the list also asks for too many points. |
 | `weight(node)`, `members` | A node's weight, or 0 if it's absent, and all the nodes in ascending order. |
 | `owner(key)` | The node with the first point at or after the key's hash, or none if the ring is empty. |
 | `replicas(key, count)` | The owner and then the next distinct nodes. It has all the nodes if there are fewer than `count`. |
@@ -83,10 +83,10 @@ These are proved for Int nodes and keys with any hash functions, including ones 
 - The moves between two rings cover exactly the hashes whose owner differs, name the right owners,
   are in order, and don't overlap.
 - A change sets just the weights that it was asked to. It's refused only for a repeated node or too
-  many points, and then the ring is as it was.
+  many points, with the error that says which, and then the ring is as it was.
 - No call panics or runs forever unless a hash function does, or memory runs out.
 
-Only tested: other types of node and key, which error a refusal gives, that shares follow weights
+Only tested: other types of node and key, that shares follow weights
 and improve with density, and that no point is stored twice. The tests also compare the ring with a
 slow model, and run one of 1.6 million points. The times above, and that finding an owner
 takes logarithmic time, are only measured.

@@ -114,8 +114,12 @@ pub fn Ring.remove(edit self, node: Node) -> ignorable Bool {
 
 // Replaces all the ring's nodes with those listed, which may be in any order. Every change passes
 // over all the points, so this is much faster than setting many weights one at a time.
+//
+// A list that repeats a node fails with RepeatedNode whatever its weights are, since it doesn't say
+// how many points that node should have.
 pub fn Ring.set_members(edit self, listed: [Member<Node>]) fails RepeatedNode | TooManyPoints {
   claim fails == (repeats_a_node(listed) or not fits(listed, @density))
+  claim (fails RepeatedNode) == repeats_a_node(listed)
   claim if succeeds {
     every node: Node { gives_weight(listed, node, @weight(node)) }
   }

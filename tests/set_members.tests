@@ -36,3 +36,12 @@ test "a list that's refused changes nothing" {
   ]) fails TooManyPoints {}
   expect ring.members == [Member<Int> { node: 4 }] and ring.owner(0) == 4
 }
+
+test "a list that repeats a node and asks for too many points is refused for the repeat" {
+  var ring = ring_after(Layout { spread: :anywhere, seed: 0, density: 1 }, [:set_weight(4, 1)])
+  one = Member<Int> { node: 1 }
+  huge = Member<Int> { node: each(0, 1, 2), weight: each(hashring.max_points, Int.max_value()) }
+  listed = each([huge, one, one], [one, huge, one], [one, one, huge], [huge, one, huge])
+  expect ring.set_members(listed) fails RepeatedNode {}
+  expect ring.members == [Member<Int> { node: 4 }] and ring.owner(0) == 4
+}
