@@ -57,8 +57,8 @@ demo/main.stet is a longer example, which counts the entries that move when a se
 - **Keep weights small,** such as 1, 2 and 4, since each point takes 16 bytes, and a change needs
   about three times that while it runs. One that asks for more than 2^32 - 1 points in all fails
   with `TooManyPoints`.
-- **Under `must not panic`,** a program can't change a ring, since the changes keep a few overflow
-  guards. `must only panic explicitly` works.
+- **Under `must not panic`,** a program can make every call, if its hash functions can't panic.
+  Stet then proves the package's guards again for that program's types, which takes some seconds.
 
 ## Speed
 Finding an owner is a binary search. A change passes over all the points, though it hashes only the

@@ -196,9 +196,17 @@ fn has_room<Node>(next: [Member<Node>], density: Density) -> Bool {
   true
 }
 
+// Whether every rank and every point's number fits its field in a Point. This follows from having
+// room, but the helpers below have to require it, or a program under `must not panic` couldn't
+// prove their arithmetic.
+fn fits_in_32_bits<Node>(next: [Member<Node>], density: Density) -> Bool {
+  next.size <= max_points and next.all(member => member.weight <= max_points / density)
+}
+
 // Returns the points of another membership. Only those that the ring doesn't have yet are hashed.
-// This and its helpers are inline so that the prover sees their callers' check for room.
-inline fn Ring.points_for(self, next: [Member<Node>]) -> List<Point> {
+// allow(slow-guard): it goes through all the members anyway, and through all their points.
+fn Ring.points_for(self, next: [Member<Node>]) -> List<Point> {
+  require fits_in_32_bits(next, @density)
   claim is_ascending(result)
   claim if @can_hold(next) {
     @are_due(result, next) and has_all_due(result, next, @density)
@@ -214,7 +222,8 @@ inline fn Ring.points_for(self, next: [Member<Node>]) -> List<Point> {
 
 // Returns the points that remain in the next membership, with the ranks that their nodes have
 // there.
-inline fn Ring.kept_points(self, next: [Member<Node>]) -> List<Point> {
+fn Ring.kept_points(self, next: [Member<Node>]) -> List<Point> {
+  require fits_in_32_bits(next, @density)
   claim if @can_hold(next) { @are_due(result, next) }
   claim if @can_hold(next) {
     every rank, member in next {
@@ -233,7 +242,8 @@ inline fn Ring.kept_points(self, next: [Member<Node>]) -> List<Point> {
 }
 
 // Returns the points of the nodes that join, and the extra points of those whose weight rises.
-inline fn Ring.added_points(self, next: [Member<Node>]) -> List<Point> {
+fn Ring.added_points(self, next: [Member<Node>]) -> List<Point> {
+  require fits_in_32_bits(next, @density)
   claim if @can_hold(next) { @are_due(result, next) }
   claim if @can_hold(next) {
     every rank, member in next {

@@ -1,0 +1,62 @@
+#!/bin/sh
+# Adds the package to a new project, as a user would, and proves a program there that makes every
+# call under `must not panic`. An importer proves the package's guards for its own types, so the
+# package's own proofs don't show that this works.
+set -eu
+
+package=$PWD
+folder=$(mktemp -d)
+trap 'rm -rf "$folder"' EXIT
+
+cd "$folder"
+stet new user tool empty
+cd user
+stet add "$package" local/hashring
+
+cat > src/main.stet <<'END'
+must not panic
+
+import local/hashring { Member, Ring }
+import xxh
+
+data Server is Ordered { host: Text, port: u16 }
+
+fn hash_key(key: Str) -> u64 { xxh.xxh64(key) }
+fn hash_name(name: Str, number: u32) -> u64 { xxh.xxh64(name, seed: number) }
+
+fn hash_server(server: Server, number: u32) -> u64 {
+  xxh.xxh64(server.host, seed: (u64(server.port) << 32) + u64(number))
+}
+
+// The key and the weight come from outside, so that the proof can't lean on their values.
+fn make_every_call<Node: Ordered + Key + Copy + Owned>(
+  take empty: Ring<Node, Str>,
+  a: Node,
+  b: Node,
+  key: Str,
+  weight: hashring.Weight,
+) {
+  var ring = empty
+  ring.set_members([Member { node: a, weight }])
+  ring.set_weight(b, weight)
+  before = copy ring
+  ring.remove(a)
+
+  hash = ring.hash_of(key)
+  moved = before.moves_to(ring).any(move => move.covers(hash))
+  Console.print("{ring.weight(b)} {ring.owner(key) == b} {moved == (before.owner_at(hash) == a)}")
+  Console.print("{before.replicas(key, weight).size} {ring.replicas_at(hash, weight).size}")
+}
+
+fn main() {
+  [key, word] = Env.args() else return
+  weight = hashring.Weight.of(word.to_int() else return) else return
+  make_every_call(Ring<Text, Str>.new(hash_key, hash_name), "amber", "birch", key, weight)
+
+  (a, b) = (Server { host: "amber", port: 80 }, Server { host: "amber", port: 81 })
+  make_every_call(Ring<Server, Str>.new(hash_key, hash_server), a, b, key, weight)
+}
+END
+
+stet prove --thorough
+test "$(stet run -- user:42 3 | tr '\n' ,)" = "3 true true,2 1,3 true true,2 1,"
