@@ -19,3 +19,6 @@
 6. The ranges that I get by comparing two rings cover every key whose owner changed and no other,
    and name its old and new owners.
 7. A change that's refused leaves my ring as it was.
+8. Finding my key's owner takes time that's logarithmic in the number of points.
+9. Listing replicas takes that time too, plus a walk that stops as soon as it has enough nodes, or
+   all that the ring has.

@@ -88,5 +88,5 @@ These are proved for Int nodes and keys with any hash functions, including ones 
 
 Only tested: other types of node and key, that shares follow weights
 and improve with density, and that no point is stored twice. The tests also compare the ring with a
-slow model, and run one of 1.6 million points. The times above, and that finding an owner
-takes logarithmic time, are only measured.
+slow model, and run one of 1.6 million points. test/speed.stet fails if finding an owner or a
+few replicas gets much slower as a ring grows. The times above are only measured.

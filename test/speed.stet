@@ -1,0 +1,65 @@
+// Checks that a lookup is nearly as quick on a ring of 1.6 million points as on one of 1,600.
+//
+// A binary search takes two or three times as long on the large ring, and a pass over all the
+// points or the nodes takes hundreds of times as long. The limit lies far from both, and it's a
+// ratio, so that it suits any machine.
+import hashring { Density, Member, Ring }
+import splitmix
+
+const most_slowdown = 20.0
+
+// The same few keys are looked up again and again, which keeps cache misses out of the times.
+const key_count = 64
+
+type TestRing = Ring<Int, u64>
+
+fn hash_key(key: u64) -> u64 { splitmix.mix(key) }
+fn hash_point(node: Int, number: u32) -> u64 { splitmix.mix((u64(node + 1) << 32) + u64(number)) }
+
+fn ring_of(nodes: Size, density: Density) -> TestRing {
+  var ring = TestRing.new(hash_key, hash_point, density)
+  ring.set_members(List.filled_by(nodes, node => Member<Int> { node }))
+  ring
+}
+
+// Returns how many lookups finish in a second, judging by one millisecond.
+fn rate(ring: TestRing, look_up: fn(TestRing, u64) -> Bool) -> F64 {
+  start = Clock.monotonic()
+  var done: u64 = 0
+  while Clock.monotonic() - start < 1ms {
+    for _ in 0..key_count {
+      // Testing the answer keeps the compiler from dropping the lookup.
+      if not look_up(ring, done % key_count) { panic("a lookup gave a wrong answer") }
+      done += 1
+    }
+  }
+
+  F64(done) / (Clock.monotonic() - start).float_seconds()
+}
+
+// Other work on the machine can only slow a round down, so each ring's best round counts.
+fn compare(name: Str, small: TestRing, large: TestRing, look_up: fn(TestRing, u64) -> Bool) {
+  var small_rate = 0.0, large_rate = 0.0
+  for _ in 0..20 {
+    small_rate = max(small_rate, rate(small, look_up))
+    large_rate = max(large_rate, rate(large, look_up))
+  }
+
+  slowdown = small_rate / large_rate
+  Console.print("{name}: {slowdown.to_fixed(1)} times as long on the large ring")
+  if not (slowdown <= most_slowdown) { panic("a lookup slows down too much as the ring grows") }
+}
+
+fn main() {
+  (few, many) = (ring_of(10, 160), ring_of(10_000, 160))
+  compare("the owner", few, many, (ring, key) => (ring.owner(key) else -1) >= 0)
+  compare("3 replicas", few, many, (ring, key) => ring.replicas(key, 3).size == 3)
+
+  // A walk also has to stop once it has every node, even if it was asked for more.
+  (sparse, dense) = (ring_of(4, 400), ring_of(4, 400_000))
+  for count in [0, 1, 4, 5] {
+    compare("{count} replicas of 4", sparse, dense, (ring, key) => {
+      ring.replicas(key, count).size == min(count, 4)
+    })
+  }
+}
