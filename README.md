@@ -74,6 +74,7 @@ with a weight of 1 for each node.
 ## What's proved
 These are proved for Int nodes and keys with any hash functions, including ones that collide.
 - A key's owner is the node with the next point around the ring, and only an empty ring has no owner.
+- The search for an owner takes at most 1 + log2(n) steps on a ring that stores n points.
 - Adding a node or raising its weight moves keys only onto it. Lowering its weight moves only keys
   that it held, and removing it moves exactly those.
 - Two rings with the same hash functions, density and weights give the same owners and replicas,

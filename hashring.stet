@@ -12,8 +12,8 @@ import ./members {
   gives_weight, in_order, is_membership, rank_of, repeats_a_node, weight_of, with_weight,
 }
 import ./points {
-  Point, arc_end, arc_of, arc_rank, distance, is_ascending, is_met_first, is_walk, next_ranks,
-  scan_to_arc,
+  Point, arc_end, arc_of, arc_rank, binary_digits, distance, is_ascending, is_met_first, is_walk,
+  next_ranks, scan_to_arc,
 }
 
 // A node's share of the keys, relative to the others. A node whose weight is 0 isn't on the ring.
@@ -138,6 +138,7 @@ pub fn Ring.hash_of(self, key: K) -> u64 { @hash_key(key) }
 // Returns the node that the key belongs to, or none if the ring is empty.
 pub fn Ring.owner(self, key: K) -> read Node? {
   claim result == @owner_at(@hash_key(key))
+  claim points.is_before.calls.size <= binary_digits(@points.size)
 
   @owner_at(@hash_of(key))
 }
@@ -146,6 +147,7 @@ pub fn Ring.owner(self, key: K) -> read Node? {
 pub fn Ring.owner_at(self, hash: u64) -> read Node? {
   claim (result is none) == @members.is_empty()
   claim if result is some(node) { @is_next(hash, node, []) }
+  claim points.is_before.calls.size <= binary_digits(@points.size)
 
   arc = arc_of(@points, hash)
   proof if not @points.is_empty() {

@@ -42,12 +42,40 @@ pub spec fn is_walk(points: [Point], hash: u64, ranks: [u32]) -> Bool {
   }
 }
 
+// How many digits a number has in binary, which is 1 + log2(number), rounded down.
+pub spec fn binary_digits(number: Int) -> Int {
+  claim result >= 0
+
+  if number <= 0 { 0 } else { 1 + binary_digits(number / 2) }
+}
+
 // Returns the arc that has the hash.
 pub fn arc_of(points: [Point], hash: u64) -> Size {
   claim if is_ascending(points) { is_arc_of(points, hash, result) }
+  claim is_before.calls.size <= binary_digits(points.size)
 
-  points.partition_point(point => point.hash < hash)
+  // The arc is one of low..=low + left. This isn't left to partition_point, since a proof can't
+  // count the passes of its loop.
+  var low: Size = 0, left: Size = points.size
+  while left > 0 {
+    invariant low + left <= points.size
+    invariant is_before.calls.size + binary_digits(left) <= binary_digits(points.size)
+    invariant if is_ascending(points) {
+      every at, point in points {
+        (at >= low or point.hash < hash) and (at < low + left or point.hash >= hash)
+      }
+    }
+
+    half = left / 2
+    if is_before(points[low + half], hash) { low += left - half }
+    left = half
+  }
+
+  low
 }
+
+// One step of a search. It's a function so that claims can count the steps.
+fn is_before(point: Point, hash: u64) -> Bool { point.hash < hash }
 
 // Returns the arc that has the hash, by scanning from an arc that isn't past it. A sweep of the
 // whole ring takes linear time this way.

@@ -14,7 +14,10 @@ const key_count = 64
 type TestRing = Ring<Int, u64>
 
 fn hash_key(key: u64) -> u64 { splitmix.mix(key) }
-fn hash_point(node: Int, number: u32) -> u64 { splitmix.mix((u64(node + 1) << 32) + u64(number)) }
+
+fn hash_point(node: Int, number: u32) -> u64 {
+  splitmix.mix(hash_key(u64.wrap(node)) +% u64(number))
+}
 
 fn ring_of(nodes: Size, density: Density) -> TestRing {
   var ring = TestRing.new(hash_key, hash_point, density)
