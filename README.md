@@ -80,7 +80,8 @@ These are proved for Int nodes and keys with any hash functions, including ones 
 - Two rings with the same hash functions, density and weights give the same owners and replicas,
   however they were built.
 - A replica list starts with the owner, has the next distinct nodes in order, and is short only if
-  the ring has too few.
+  the ring has too few. Listing it takes one search, and a walk that stops once it has enough nodes
+  or all of them, and never passes a lap.
 - The moves between two rings cover exactly the hashes whose owner differs, name the right owners,
   are in order, and don't overlap.
 - A change sets just the weights that it was asked to. It's refused only for a repeated node or too

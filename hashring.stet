@@ -168,6 +168,11 @@ pub fn Ring.owner_at(self, hash: u64) -> read Node? {
 pub fn Ring.replicas(self, key: K, count: Count) -> List<Node> {
   claim result == @replicas_at(@hash_key(key), count)
 
+  // It searches once, and then walks at most one lap, and only while it needs another node.
+  claim points.is_before.calls.size <= binary_digits(@points.size)
+  claim points.meet.calls.size <= @points.size
+  claim before points.meet(met, _) { met.size < min(count, @members.size) }
+
   @replicas_at(@hash_of(key), count)
 }
 
@@ -175,6 +180,11 @@ pub fn Ring.replicas(self, key: K, count: Count) -> List<Node> {
 pub fn Ring.replicas_at(self, hash: u64, count: Count) -> List<Node> {
   claim result.size == min(count, @members.size)
   claim every at, node in result { @is_next(hash, node, result[..at]) }
+
+  // It searches once, and then walks at most one lap, and only while it needs another node.
+  claim points.is_before.calls.size <= binary_digits(@points.size)
+  claim points.meet.calls.size <= @points.size
+  claim before points.meet(met, _) { met.size < min(count, @members.size) }
 
   // Asking for no more nodes than there are lets the walk stop before it has made a whole lap.
   ranks = next_ranks(@points, hash, min(count, @members.size))

@@ -103,11 +103,15 @@ pub fn next_ranks(points: [Point], hash: u64, count: Size) -> List<u32> {
   claim if is_ascending(points) { is_walk(points, hash, result) }
   claim result.size <= count
   claim result.size == count or every point in points { result.has(point.rank) }
+  claim before meet(met, _) { met.size < count }
+  claim meet.calls.size <= points.size
+  claim is_before.calls.size <= binary_digits(points.size)
 
   start = arc_of(points, hash)
   var ranks = Set<u32>()
   for step in 0..points.size {
     invariant ranks.size <= count
+    invariant meet.calls.size <= step
     invariant if is_ascending(points) { is_walk(points, hash, ranks.keys()) }
     invariant every passed, point in points {
       if start <= passed < start + step or passed < start + step - points.size {
@@ -121,8 +125,11 @@ pub fn next_ranks(points: [Point], hash: u64, count: Size) -> List<u32> {
       is_met_first(points, hash, points[at], ranks.keys())
     }
 
-    ranks.add(points[at].rank)
+    meet(edit ranks, points[at])
   }
 
   ranks.into_list()
 }
+
+// One step of a walk. It's a function so that claims can say when a walk may take another.
+fn meet(edit ranks: Set<u32>, point: Point) { ranks.add(point.rank) }
