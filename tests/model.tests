@@ -25,7 +25,7 @@ pub fn by_letter(node: Str, number: u32) -> u64 {
   u64(node[0] - 'a' + 1) * 100 + u64(number) * 1000
 }
 
-fn point_hash(node: Int, number: u32, layout: Layout) -> u64 {
+pub fn point_hash(node: Int, number: u32, layout: Layout) -> u64 {
   hash = splitmix.mix((u64(layout.seed) << 48) + (u64(node) << 32) + u64(number))
   match layout.spread {
     :anywhere => hash
