@@ -72,7 +72,8 @@ with a weight of 1 for each node.
 | 10,000 | 350 ns | 660 ns | 27 ms | 16 ms | 86 ms |
 
 ## What's proved
-These are proved for Int nodes and keys with any hash functions, including ones that collide.
+These are proved for Int nodes with Int keys, Text nodes with Str keys, and one record (a host and a
+port) with Str keys. The hashes come from tables that may hold anything, so they can collide.
 - A key's owner is the node with the next point around the ring, and only an empty ring has no owner.
 - The search for an owner takes at most 1 + log2(n) steps on a ring that stores n points.
 - Adding a node or raising its weight moves keys only onto it. Lowering its weight moves only keys

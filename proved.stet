@@ -1,11 +1,19 @@
 // Laws about several calls, which say what must never happen to a user's keys. This file is only
 // here for its proofs, so the package's users can't import it.
-import ./hashring { Count, Density, Member, Ring, Weight, hashes_alike, ring_with_hashes }
+//
+// A generic law is proved only for the types that it's used with, so add each new one to
+// use_every_law, in proofs/types.stet.
 
-pub type AnyRing = Ring<Int, Int>
+part proofs/types
+
+import ./hashring { Count, Density, Member, Ring, Weight, hashes_alike }
 
 // However two rings differ, a key moves only off a node that shrank or onto one that grew.
-pub proof fn no_needless_move(before: AnyRing, after: AnyRing, key: Int) {
+pub proof fn no_needless_move<Node: Ordered + Key + Copy + Owned, K>(
+  before: Ring<Node, K>,
+  after: Ring<Node, K>,
+  key: K,
+) {
   require hashes_alike(before, after)
   claim if before.owner(key) is some(from) and after.owner(key) is some(to) and from != to {
     after.weight(from) < before.weight(from) or after.weight(to) > before.weight(to)
@@ -13,16 +21,25 @@ pub proof fn no_needless_move(before: AnyRing, after: AnyRing, key: Int) {
 }
 
 // Rings with the same weights agree on every key, however they were built.
-pub proof fn same_weights_same_owner(a: AnyRing, b: AnyRing, key: Int) {
-  require hashes_alike(a, b), every node: Int { a.weight(node) == b.weight(node) }
+pub proof fn same_weights_same_owner<Node: Ordered + Key + Copy + Owned, K>(
+  a: Ring<Node, K>,
+  b: Ring<Node, K>,
+  key: K,
+) {
+  require hashes_alike(a, b), every node: Node { a.weight(node) == b.weight(node) }
   claim a.owner(key) == b.owner(key)
 
   no_needless_move(a, b, key)
 }
 
 // They agree on its replicas too.
-pub proof fn same_weights_same_replicas(a: AnyRing, b: AnyRing, key: Int, count: Count) {
-  require hashes_alike(a, b), every node: Int { a.weight(node) == b.weight(node) }
+pub proof fn same_weights_same_replicas<Node: Ordered + Key + Copy + Owned, K>(
+  a: Ring<Node, K>,
+  b: Ring<Node, K>,
+  key: K,
+  count: Count,
+) {
+  require hashes_alike(a, b), every node: Node { a.weight(node) == b.weight(node) }
   claim if a.replicas(key, count) returns ours and b.replicas(key, count) returns theirs {
     ours == theirs
   }
@@ -34,8 +51,11 @@ pub proof fn same_weights_same_replicas(a: AnyRing, b: AnyRing, key: Int, count:
 }
 
 // This and the next lemma are steps in the proof above.
-proof fn same_weights_same_members(a: AnyRing, b: AnyRing) {
-  require every node: Int { a.weight(node) == b.weight(node) }
+proof fn same_weights_same_members<Node: Ordered + Key + Copy + Owned, K>(
+  a: Ring<Node, K>,
+  b: Ring<Node, K>,
+) {
+  require every node: Node { a.weight(node) == b.weight(node) }
   claim a.members == b.members
 
   prove every member in a.members {
@@ -49,8 +69,14 @@ proof fn same_weights_same_members(a: AnyRing, b: AnyRing) {
   same_members_sorted(a.members, b.members, (x, y) => x.node < y.node)
 }
 
-proof fn one_walk_from_a_hash(a: AnyRing, b: AnyRing, hash: u64, ours: [Int], theirs: [Int]) {
-  require hashes_alike(a, b), every node: Int { a.weight(node) == b.weight(node) }
+proof fn one_walk_from_a_hash<Node: Ordered + Key + Copy + Owned, K>(
+  a: Ring<Node, K>,
+  b: Ring<Node, K>,
+  hash: u64,
+  ours: [Node],
+  theirs: [Node],
+) {
+  require hashes_alike(a, b), every node: Node { a.weight(node) == b.weight(node) }
   require every at, node in ours { a.is_next(hash, node, ours[..at]) }
   require every at, node in theirs { b.is_next(hash, node, theirs[..at]) }
   require ours.size == theirs.size
@@ -64,35 +90,43 @@ proof fn one_walk_from_a_hash(a: AnyRing, b: AnyRing, hash: u64, ours: [Int], th
 }
 
 // A replica list starts with the owner, and has only nodes that are on the ring, each once.
-pub proof fn replicas_are_sound(ring: AnyRing, key: Int, count: Count) {
+pub proof fn replicas_are_sound<Node: Ordered + Key + Copy + Owned, K>(
+  ring: Ring<Node, K>,
+  key: K,
+  count: Count,
+) {
   claim if ring.replicas(key, count) returns replicas {
     (count == 0 or replicas.first() == ring.owner(key))
       and every node in replicas { ring.weight(node) > 0 and replicas.count_of(node) == 1 }
   }
 }
 
-// Two nodes can join a new ring in either order, whatever the hashes are.
-pub fn join_in_both_orders(
-  key_hashes: Map<Int, u64>,
-  point_hashes: Map<(Int, u32), u64>,
-  density: Density,
-  key: Int,
+// Two nodes can join, leave or change weight in either order.
+pub fn change_in_both_orders<Node: Ordered + Key + Copy + Owned, K>(
+  ring: Ring<Node, K>,
+  one: Member<Node>,
+  another: Member<Node>,
+  key: K,
 ) -> Bool {
-  claim if succeeds { result }
+  claim if succeeds and one.node != another.node { result }
 
-  var a = ring_with_hashes(key_hashes, point_hashes, density)
-  var b = copy a
-  a.set_weight(1, 2)
-  a.set_weight(2, 3)
-  b.set_weight(2, 3)
-  b.set_weight(1, 2)
-  proof same_weights_same_owner(a, b, key)
+  var a = copy ring, b = copy ring
+  a.set_weight(one.node, one.weight)
+  a.set_weight(another.node, another.weight)
+  b.set_weight(another.node, another.weight)
+  b.set_weight(one.node, one.weight)
+  proof if one.node != another.node { same_weights_same_owner(a, b, key) }
   a.owner(key) == b.owner(key)
 }
 
 // Adding a node or raising its weight moves keys only onto it, and lowering its weight moves only
 // keys that it held.
-pub fn change_weight(edit ring: AnyRing, node: Int, weight: Weight, key: Int) {
+pub fn change_weight<Node: Ordered + Key + Copy + Owned, K>(
+  edit ring: Ring<Node, K>,
+  node: Node,
+  weight: Weight,
+  key: K,
+) {
   claim if ring.owner(key) != (old ring).owner(key) {
     (weight > (old ring).weight(node) and ring.owner(key) == node)
       or (weight < (old ring).weight(node) and (old ring).owner(key) == node)
@@ -103,7 +137,11 @@ pub fn change_weight(edit ring: AnyRing, node: Int, weight: Weight, key: Int) {
 }
 
 // Removing a node moves the keys that it held, and no others.
-pub fn remove_node(edit ring: AnyRing, node: Int, key: Int) {
+pub fn remove_node<Node: Ordered + Key + Copy + Owned, K>(
+  edit ring: Ring<Node, K>,
+  node: Node,
+  key: K,
+) {
   claim (ring.owner(key) != (old ring).owner(key)) == ((old ring).owner(key) == node)
 
   ring.remove(node)
@@ -114,13 +152,13 @@ pub fn remove_node(edit ring: AnyRing, node: Int, key: Int) {
 //
 // This is a claim and not a `must` line in hashring.stet, which each user's release would have to
 // prove again, and might fail to.
-pub fn make_every_call(
-  edit ring: AnyRing,
-  other: AnyRing,
-  listed: [Member<Int>],
-  node: Int,
+pub fn make_every_call<Node: Ordered + Key + Copy + Owned, K>(
+  edit ring: Ring<Node, K>,
+  other: Ring<Node, K>,
+  listed: [Member<Node>],
+  node: Node,
   weight: Weight,
-  key: Int,
+  key: K,
   count: Count,
 ) {
   claim never panics

@@ -1,0 +1,73 @@
+// Has the laws, and the ring's own claims, proved for three types of ring.
+
+part of proved
+
+pub data Server is Ordered { host: Text, port: u16 }
+
+// What the laws are given. A pub function is proved for every value of it.
+pub data Inputs<Node: Ordered + Key + Copy + Owned, K> {
+  ring: Ring<Node, K>,
+  other: Ring<Node, K>,
+  listed: List<Member<Node>>,
+  one: Member<Node>,
+  another: Member<Node>,
+  count: Count,
+}
+
+pub fn laws_for_ints(take inputs: Inputs<Int, Int>, key: Int) { use_every_law(inputs, key) }
+pub fn laws_for_texts(take inputs: Inputs<Text, Str>, key: Str) { use_every_law(inputs, key) }
+pub fn laws_for_records(take inputs: Inputs<Server, Str>, key: Str) { use_every_law(inputs, key) }
+
+// A law that's used here is proved for all its arguments, and not only for these.
+fn use_every_law<Node: Ordered + Key + Copy + Owned, K>(take inputs: Inputs<Node, K>, key: K) {
+  Inputs { ring, other, listed, one, another, count } = take inputs
+
+  // These aren't steps toward a claim. Without them, the lemmas would be proved for Int alone.
+  proof {
+    replicas_are_sound(ring, key, count)
+    same_weights_same_owner(ring, ring, key)
+    same_weights_same_replicas(ring, ring, key, count)
+  }
+
+  _ = change_in_both_orders(ring, one, another, key)
+  var changed = ring
+  change_weight(edit changed, one.node, one.weight, key)
+  remove_node(edit changed, one.node, key)
+  make_every_call(edit changed, other, listed, one.node, one.weight, key, count)
+}
+
+// A proof covers the hash functions that the program stores. These look their answers up in tables,
+// and so can give any hashes at all. Those for Int are in proofs/ring.stet.
+pub fn text_ring(
+  key_hashes: Map<Text, u64>,
+  point_hashes: Map<Text, Map<u32, u64>>,
+  density: Density,
+) -> Ring<Text, Str> {
+  Ring<Text, Str>.new(
+    listed_key_hash(_, key_hashes),
+    listed_point_hash(_, _, point_hashes),
+    density,
+  )
+}
+
+pub fn record_ring(
+  key_hashes: Map<Text, u64>,
+  point_hashes: Map<Server, Map<u32, u64>>,
+  density: Density,
+) -> Ring<Server, Str> {
+  Ring<Server, Str>.new(
+    listed_key_hash(_, key_hashes),
+    listed_point_hash(_, _, point_hashes),
+    density,
+  )
+}
+
+fn listed_key_hash(key: Str, hashes: Map<Text, u64>) -> u64 { hashes.get(key) else 0 }
+
+fn listed_point_hash<Node: Key + Copy + Owned>(
+  node: Node,
+  number: u32,
+  hashes: Map<Node, Map<u32, u64>>,
+) -> u64 {
+  hashes.get(node)?.get(number) else 0
+}
