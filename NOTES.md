@@ -3,7 +3,9 @@
 ## Open questions about the spec
 - **What does comparing two rings mean if they hash keys differently?** A key then has a different
   hash on each ring, so no list of ranges could be exact. The comparison is refused. Rings that
-  differ only in their point hash or their density can be compared.
+  differ only in their point hash or their density can be compared. The ring can't tell two
+  key hashes apart if their stored arguments are `==`, as two Sets in different orders are. A hash
+  that depends on such a difference breaks rule 6, so README.md rules it out.
 - **Is a weight of 0 a node with no points, or no node?** Here it's no node, so a node that's on the
   ring can always serve as a replica.
 

@@ -48,7 +48,8 @@ demo/main.stet is a longer example, which counts the entries that move when a se
   `is Ordered`. When points collide, the least node comes first.
 - **Hash functions** are named functions, and may store arguments, as in `keyed_hash(_, secret)`.
   Both should spread their results over the same range. Programs that have to agree on owners need
-  the same functions and density.
+  the same functions and density. `moves_to` compares the key hashes' stored arguments with `==`, so
+  a key's hash mustn't depend on what `==` ignores, such as the order of a stored Map or Set.
 - **A move** has `first`, `last`, `from` and `to`. It includes both ends and never wraps, so a
   stretch that crosses the top of the ring is two moves. Moves are in ascending order, and those that
   touch and have the same owners are joined. `from` or `to` is none if that ring is empty.
@@ -84,7 +85,8 @@ port) with Str keys. The hashes come from tables that may hold anything, so they
   the ring has too few. Listing it takes one search, and a walk that stops once it has enough nodes
   or all of them, and never passes a lap.
 - The moves between two rings cover exactly the hashes whose owner differs, name the right owners,
-  are in order, and don't overlap.
+  are in order, and don't overlap. If both rings hash keys identically, a key's hash is in a move
+  just when the key changes owner.
 - A change sets just the weights that it was asked to. It's refused only for a repeated node or too
   many points, with the error that says which, and then the ring is as it was.
 - No call panics or runs forever unless a hash function does, or memory runs out.

@@ -6,7 +6,7 @@
 
 part proofs/types
 
-import ./hashring { Count, Density, Member, Ring, Weight, hashes_alike }
+import ./hashring { Count, Density, Member, Move, Ring, Weight, hashes_alike, hashes_keys_alike }
 
 // However two rings differ, a key moves only off a node that shrank or onto one that grew.
 pub proof fn no_needless_move<Node: Ordered + Key + Copy + Owned, K>(
@@ -99,6 +99,24 @@ pub proof fn replicas_are_sound<Node: Ordered + Key + Copy + Owned, K>(
     (count == 0 or replicas.first() == ring.owner(key))
       and every node in replicas { ring.weight(node) > 0 and replicas.count_of(node) == 1 }
   }
+}
+
+// Someone who copies the keys that the moves cover leaves no key behind, copies none needlessly,
+// and sends each from its old owner to its new one.
+pub fn follow_moves<Node: Ordered + Key + Copy + Owned, K>(
+  before: Ring<Node, K>,
+  after: Ring<Node, K>,
+  key: K,
+) -> Move<Node>? {
+  claim if hashes_keys_alike(before, after) {
+    succeeds and match result {
+      some(move) =>
+        move.from != move.to and move.from == before.owner(key) and move.to == after.owner(key)
+      none => before.owner(key) == after.owner(key)
+    }
+  }
+
+  before.moves_to(after).first_where(move => move.covers(before.hash_of(key)))
 }
 
 // Two nodes can join, leave or change weight in either order.

@@ -11,6 +11,15 @@ pub spec fn fits<Node>(listed: [Member<Node>], density: Density) -> Bool {
   total_weight(listed) * density <= max_points
 }
 
+// Whether two rings hash keys with the same function, whatever their points are. It takes both
+// tests, since == ignores the order of a Map or a Set that the function stores, and fails on a NaN.
+pub spec fn hashes_keys_alike<Node: Ordered + Key + Copy + Owned, K>(
+  a: Ring<Node, K>,
+  b: Ring<Node, K>,
+) -> Bool {
+  a.hash_key == b.hash_key and identical(a.hash_key, b.hash_key)
+}
+
 // Whether two rings have the same hash functions and density.
 pub spec fn hashes_alike<Node: Ordered + Key + Copy + Owned, K>(
   a: Ring<Node, K>,

@@ -29,6 +29,7 @@ fn use_every_law<Node: Ordered + Key + Copy + Owned, K>(take inputs: Inputs<Node
     same_weights_same_replicas(ring, ring, key, count)
   }
 
+  _ = follow_moves(ring, other, key)
   _ = change_in_both_orders(ring, one, another, key)
   var changed = ring
   change_weight(edit changed, one.node, one.weight, key)
