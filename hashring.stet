@@ -77,6 +77,8 @@ pub fn Ring.new(
 ) -> Ring<Node, K> {
   claim result.members.is_empty() and result.density == density
   claim identical(result.hash_key, old hash_key) and identical(result.hash_point, old hash_point)
+  claim never panics
+  claim terminates
 
   Ring { hash_key, hash_point, density, members: [], points: [] }
 }

@@ -171,7 +171,7 @@ pub fn remove_node<Node: Ordered + Key + Copy + Owned, K>(
 // This is a claim and not a `must` line in hashring.stet, which each user's release would have to
 // prove again, and might fail to.
 pub fn make_every_call<Node: Ordered + Key + Copy + Owned, K>(
-  edit ring: Ring<Node, K>,
+  ring: Ring<Node, K>,
   other: Ring<Node, K>,
   listed: [Member<Node>],
   node: Node,
@@ -182,9 +182,14 @@ pub fn make_every_call<Node: Ordered + Key + Copy + Owned, K>(
   claim never panics
   claim terminates
 
+  hash = ring.hash_of(key)
   _ = (ring.weight(node), ring.owner(key), ring.replicas(key, count))
-  _ = ring.moves_to(other) catch _ { [] }
-  ring.remove(node)
-  ring.set_weight(node, weight) catch _ {}
-  ring.set_members(listed) catch _ {}
+  _ = (ring.owner_at(hash), ring.replicas_at(hash, count))
+  _ = ring.moves_to(other).any(move => move.covers(hash)) catch _ { false }
+
+  // Each change gets the ring as it came, so that no earlier one narrows what it's proved for.
+  var removed = copy ring, weighted = copy ring, replaced = copy ring
+  removed.remove(node)
+  weighted.set_weight(node, weight) catch _ {}
+  replaced.set_members(listed) catch _ {}
 }

@@ -31,10 +31,10 @@ fn use_every_law<Node: Ordered + Key + Copy + Owned, K>(take inputs: Inputs<Node
 
   _ = follow_moves(ring, other, key)
   _ = change_in_both_orders(ring, one, another, key)
-  var changed = ring
+  var changed = copy ring
   change_weight(edit changed, one.node, one.weight, key)
   remove_node(edit changed, one.node, key)
-  make_every_call(edit changed, other, listed, one.node, one.weight, key, count)
+  make_every_call(ring, other, listed, one.node, one.weight, key, count)
 }
 
 // A proof covers the hash functions that the program stores. These look their answers up in tables,
