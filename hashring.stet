@@ -221,6 +221,7 @@ fn fits_in_32_bits<Node>(next: [Member<Node>], density: Density) -> Bool {
 // allow(slow-guard): it goes through all the members anyway, and through all their points.
 fn Ring.points_for(self, next: [Member<Node>]) -> List<Point> {
   require fits_in_32_bits(next, @density)
+  claim before Ring<Node, K>.hash_new_point(_, node, number) { not @has_point(node, number) }
   claim is_ascending(result)
   claim if @can_hold(next) {
     @are_due(result, next) and has_all_due(result, next, @density)
@@ -270,10 +271,13 @@ fn Ring.added_points(self, next: [Member<Node>]) -> List<Point> {
   var added = List<Point>()
   for rank, member in next {
     for number in @weight(member.node) * @density..member.weight * @density {
-      hash = @hash_point(member.node, u32(number))
+      hash = @hash_new_point(member.node, u32(number))
       added.push(Point { hash, rank: u32(rank), number: u32(number) })
     }
   }
 
   added
 }
+
+// This is a function so that a claim can say which points a change hashes.
+fn Ring.hash_new_point(self, node: Node, number: u32) -> u64 { @hash_point(node, number) }
