@@ -73,25 +73,42 @@ with a weight of 1 for each node.
 | 10,000 | 350 ns | 660 ns | 27 ms | 16 ms | 86 ms |
 
 ## What's proved
-These are proved for Int nodes with Int keys, Text nodes with Str keys, and one record (a host and a
-port) with Str keys. The hashes come from tables that may hold anything, so they can collide.
+These are proved for three kinds of ring: Int nodes with Int keys, Text nodes with Str keys, and one
+record (a host and a port) with Str keys. The hashes come from tables that may hold anything, so
+they can collide.
 - A key's owner is the node with the next point around the ring, and only an empty ring has no owner.
-- The search for an owner takes at most 1 + log2(n) steps on a ring that stores n points.
 - Adding a node or raising its weight moves keys only onto it. Lowering its weight moves only keys
   that it held, and removing it moves exactly those.
 - Two rings with the same hash functions, density and weights give the same owners and replicas,
   however they were built.
 - A replica list starts with the owner, has the next distinct nodes in order, and is short only if
-  the ring has too few. Listing it takes one search, and a walk that stops once it has enough nodes
-  or all of them, and never passes a lap.
+  the ring has too few.
 - The moves between two rings cover exactly the hashes whose owner differs, name the right owners,
-  are in order, and don't overlap. If both rings hash keys identically, a key's hash is in a move
-  just when the key changes owner.
+  are in order, and don't overlap. If both rings have the very same key hash, a move covers a key's
+  hash just when that key changes owner.
 - A change sets just the weights that it was asked to. It's refused only for a repeated node or too
-  many points, with the error that says which, and then the ring is as it was.
-- No call panics or runs forever unless a hash function does, or memory runs out.
+  many points, and then the ring is as it was. The error is `RepeatedNode` just when a node repeats.
+- No call panics or runs forever, given hash functions that don't, and enough memory. A negative
+  weight or count, or a density below 1, doesn't fit its type, and is caught at run time in the
+  caller if it can't be ruled out.
 
-Only tested: other types of node and key, that shares follow weights
-and improve with density, and that no point is stored twice. The tests also compare the ring with a
-slow model, and run one of 1.6 million points. test/speed.stet fails if finding an owner or a
-few replicas gets much slower as a ring grows. The times above are only measured.
+These are proved too, but they count the calls of one helper each, and wouldn't see work that a
+later version did some other way.
+- The search for an owner takes at most 1 + log2(n) steps, on a ring that stores n points.
+- Listing replicas takes one such search and a walk of at most one lap. The walk stops as soon as it
+  has enough nodes, or all that there are.
+- A change hashes no point that the ring already has.
+
+## What's only tested
+- **Real time.** test/speed.stet fails if an owner or a few replicas take over 20 times as long on a
+  ring with 1,000 times the points. test/large.stet changes and compares rings of 1.6 million
+  points. The times in the table are only measured.
+- **Other types.** Tuples as nodes and records as keys are compared with a slow model, as Int, Text
+  and record nodes are.
+- **Importing it.** test/importer.sh proves a separate program under `must not panic`, with Text
+  nodes and with a record. Your program's proof is made afresh for your own types.
+- That shares follow weights and improve with density, that no point is stored twice, and the
+  wording of the errors.
+
+Nothing checks that your hash functions spread their results well, or that a key's hash depends
+only on what `==` can see of its stored arguments.
