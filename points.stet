@@ -58,8 +58,10 @@ pub fn arc_of(points: [Point], hash: u64) -> Size {
   // count the passes of its loop.
   var low: Size = 0, left: Size = points.size
   while left > 0 {
-    invariant low + left <= points.size
+    // Each step takes one binary digit off what's left.
     invariant is_before.calls.size + binary_digits(left) <= binary_digits(points.size)
+
+    // The points below `low` come before the hash, and those from low + left on don't.
     invariant if is_ascending(points) {
       every at, point in points {
         (at >= low or point.hash < hash) and (at < low + left or point.hash >= hash)
