@@ -28,6 +28,9 @@ fn hash_server(server: Server, number: u32) -> u64 {
   xxh.xxh64(server.host, seed: (u64(server.port) << 32) + u64(number))
 }
 
+fn hash_address(address: [u8; 4], number: u32) -> u64 { xxh.xxh64(address, seed: number) }
+fn hash_path(path: [Text], number: u32) -> u64 { xxh.xxh64(path.join("/"), seed: number) }
+
 // The key and the weight come from outside, so that the proof can't lean on their values.
 fn make_every_call<Node: Ordered + Key + Copy + Owned>(
   take empty: Ring<Node, Str>,
@@ -55,8 +58,16 @@ fn main() {
 
   (a, b) = (Server { host: "amber", port: 80 }, Server { host: "amber", port: 81 })
   make_every_call(Ring<Server, Str>.new(hash_key, hash_server), a, b, key, weight)
+
+  // Arrays and lists are ordered item by item, which is harder for the prover to follow.
+  by_address = Ring<[u8; 4], Str>.new(hash_key, hash_address)
+  make_every_call(by_address, [10, 0, 0, 1], [10, 0, 0, 2], key, weight)
+
+  by_path = Ring<List<Text>, Str>.new(hash_key, hash_path)
+  make_every_call(by_path, ["west", "amber"], ["west", "birch"], key, weight)
 }
 END
 
 stet prove --thorough
-test "$(stet run -- user:42 3 | tr '\n' ,)" = "3 true true,2 1,3 true true,2 1,"
+each="3 true true,2 1,"
+test "$(stet run -- user:42 3 | tr '\n' ,)" = "$each$each$each$each"
