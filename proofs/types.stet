@@ -1,8 +1,12 @@
-// Has the laws, and the ring's own claims, proved for three types of ring.
+// Has the laws, and the ring's own claims, proved for four types of ring.
 
 part of proved
 
 pub data Server is Ordered { host: Text, port: u16 }
+
+// Arrays and lists are ordered item by item. A proof that leaves too much to the prover's search
+// passes for the flat types and fails for this one, as it would in an importer's release.
+pub data Site is Ordered { path: List<Text>, address: [u8; 4] }
 
 // What the laws are given. A pub function is proved for every value of it.
 pub data Inputs<Node: Ordered + Key + Copy + Owned, K> {
@@ -17,6 +21,7 @@ pub data Inputs<Node: Ordered + Key + Copy + Owned, K> {
 pub fn laws_for_ints(take inputs: Inputs<Int, Int>, key: Int) { use_every_law(inputs, key) }
 pub fn laws_for_texts(take inputs: Inputs<Text, Str>, key: Str) { use_every_law(inputs, key) }
 pub fn laws_for_records(take inputs: Inputs<Server, Str>, key: Str) { use_every_law(inputs, key) }
+pub fn laws_for_lists(take inputs: Inputs<Site, Str>, key: Str) { use_every_law(inputs, key) }
 
 // A law that's used here is proved for all its arguments, and not only for these.
 fn use_every_law<Node: Ordered + Key + Copy + Owned, K>(take inputs: Inputs<Node, K>, key: K) {
@@ -57,6 +62,18 @@ pub fn record_ring(
   density: Density,
 ) -> Ring<Server, Str> {
   Ring<Server, Str>.new(
+    listed_key_hash(_, key_hashes),
+    listed_point_hash(_, _, point_hashes),
+    density,
+  )
+}
+
+pub fn site_ring(
+  key_hashes: Map<Text, u64>,
+  point_hashes: Map<Site, Map<u32, u64>>,
+  density: Density,
+) -> Ring<Site, Str> {
+  Ring<Site, Str>.new(
     listed_key_hash(_, key_hashes),
     listed_point_hash(_, _, point_hashes),
     density,
