@@ -73,9 +73,9 @@ with a weight of 1 for each node.
 | 10,000 | 350 ns | 660 ns | 27 ms | 16 ms | 86 ms |
 
 ## What's proved
-These are proved for three kinds of ring: Int nodes with Int keys, Text nodes with Str keys, and one
-record (a host and a port) with Str keys. The hashes come from tables that may hold anything, so
-they can collide.
+These are proved for four kinds of ring: Int nodes with Int keys, and with Str keys, Text nodes and
+two records (a host and a port, and a list of texts and an array of bytes). The hashes come from
+tables that may hold anything, so they can collide.
 - A key's owner is the node with the next point around the ring, and only an empty ring has no owner.
 - Adding a node or raising its weight moves keys only onto it. Lowering its weight moves only keys
   that it held, and removing it moves exactly those.
@@ -105,8 +105,9 @@ later version did some other way.
   points. The times in the table are only measured.
 - **Other types.** Tuples as nodes and records as keys are compared with a slow model, as Int, Text
   and record nodes are.
-- **Importing it.** test/importer.sh proves a separate program under `must not panic`, with Text
-  nodes and with a record. Your program's proof is made afresh for your own types.
+- **Importing it.** test/importer.sh proves a separate program under `must not panic`, with texts,
+  records, arrays and lists as nodes. Your program's proof is made afresh for your own types, and
+  nothing guarantees that the prover finds it for every type.
 - That shares follow weights and improve with density, that no point is stored twice, and the
   wording of the errors.
 

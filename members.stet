@@ -89,9 +89,25 @@ pub fn in_order<Node: Ordered + Copy + Owned>(listed: [Member<Node>]) -> List<Me
   }
 
   var ordered = copy listed
+
+  // An importer proves this function again for its own type of node. Without the steps here and
+  // below, that search is slow, and gives up if a node holds an array or a list.
+  prove is_strict_weak_order(listed, (a, b) => a.node < b.node)
   ordered.sort_with((a, b) => a.node < b.node)
+
+  // The nodes are in order, so any that repeat are neighbors.
+  prove every j in 0..ordered.size {
+    every i in 0..j { ordered[i].node <= ordered[j].node }
+  }
+
   for at in 1..ordered.size {
     if ordered[at - 1].node == ordered[at].node { return none }
+  }
+
+  // Each node is less than the next, and so than all the later ones.
+  prove every j in 1..ordered.size { ordered[j - 1].node < ordered[j].node }
+  prove every j in 0..ordered.size {
+    every i in 0..j { ordered[i].node < ordered[j].node }
   }
 
   ordered.retain(member => member.weight > 0)
