@@ -97,6 +97,9 @@ pub fn Ring.set_weight(edit self, take node: Node, weight: Weight) fails TooMany
   claim fails == (total * @density > max_points)
   claim if succeeds { @weight(old node) == weight } else { identical(self, old self) }
   claim differs_only_in(old self, self, old node)
+  claim before Ring<Node, K>.hash_new_point(_, hashed, number) {
+    not (old self).has_point(hashed, number)
+  }
 
   next = with_weight(@members, node, weight)
   if not has_room(next, @density) { fail TooManyPoints {} }
@@ -107,6 +110,9 @@ pub fn Ring.set_weight(edit self, take node: Node, weight: Weight) fails TooMany
 pub fn Ring.remove(edit self, node: Node) -> ignorable Bool {
   claim result == ((old self).weight(node) > 0)
   claim @weight(node) == 0 and differs_only_in(old self, self, node)
+  claim before Ring<Node, K>.hash_new_point(_, hashed, number) {
+    not (old self).has_point(hashed, number)
+  }
 
   if @weight(node) == 0 { return false }
   next = with_weight(@members, node, 0)
@@ -128,6 +134,9 @@ pub fn Ring.set_members(edit self, listed: [Member<Node>]) fails RepeatedNode | 
 
   claim if fails { identical(self, old self) }
   claim hashes_alike(old self, self)
+  claim before Ring<Node, K>.hash_new_point(_, hashed, number) {
+    not (old self).has_point(hashed, number)
+  }
 
   next = in_order(listed) else fail RepeatedNode {}
   if not has_room(next, @density) { fail TooManyPoints {} }
