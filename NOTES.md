@@ -5,9 +5,18 @@
   hash on each ring, so no list of ranges could be exact. The comparison is refused. Rings that
   differ only in their point hash or their density can be compared. The ring can't tell two
   key hashes apart if their stored arguments are `==`, as two Sets in different orders are. A hash
-  that depends on such a difference breaks rule 6, so README.md rules it out.
+  that depends on such a difference breaks rule 6, so README.md rules it out. But nothing enforces
+  that, and the wrong answer is silent. Should it be ruled out by type? The user would then pass the
+  hash's settings as a value that can't hold a Map, a Set or a float, which changes `Ring.new` for
+  every caller.
 - **Is a weight of 0 a node with no points, or no node?** Here it's no node, so a node that's on the
   ring can always serve as a replica.
+- **Should a huge weight be refused before memory runs out?** The spec gives no limit, so the only
+  one is the 2^32 - 1 points that fit the layout. A weight of a million is accepted, and needs about
+  5 GB. The alternative is a limit that the caller chooses, with a lower default.
+- **Must replicas be quick when weights are very uneven?** The spec only asks that of the owner.
+  With weights of 16,384, 16,384 and 1, listing all three takes about 300 times as long as listing
+  two. The alternative is an index of each node's points, which costs memory on every ring.
 
 ## Rules that must always hold
 1. My key belongs to the node with the next point around the ring, and has an owner whenever the

@@ -49,7 +49,10 @@ demo/main.stet is a longer example, which counts the entries that move when a se
 - **Hash functions** are named functions, and may store arguments, as in `keyed_hash(_, secret)`.
   Both should spread their results over the same range. Programs that have to agree on owners need
   the same functions and density. `moves_to` compares the key hashes' stored arguments with `==`, so
-  a key's hash mustn't depend on what `==` ignores, such as the order of a stored Map or Set.
+  a key's hash mustn't depend on what `==` ignores, which includes the order of a stored Map or Set
+  and the sign of a float's zero. If it does, keys that change owner are left out with no error. If
+  their order matters, store items in a List. A ring whose key hash stores a NaN can't be compared
+  at all, even with its own copy.
 - **A move** has `first`, `last`, `from` and `to`. It includes both ends and never wraps, so a
   stretch that crosses the top of the ring is two moves. Moves are in ascending order, and those that
   touch and have the same owners are joined. `from` or `to` is none if that ring is empty.
@@ -57,7 +60,8 @@ demo/main.stet is a longer example, which counts the entries that move when a se
   which is 8% at 160 points.
 - **Keep weights small,** such as 1, 2 and 4, since each point takes 16 bytes, and a change needs
   about three times that while it runs. One that asks for more than 2^32 - 1 points in all fails
-  with `TooManyPoints`.
+  with `TooManyPoints`. That many take 64 GiB, so memory may run out first, and a weight that comes
+  from outside needs a limit of your own.
 - **Under `must not panic`,** a program can make every call, if its hash functions can't panic.
   Stet then proves the package's guards again for that program's types, which takes some seconds.
 
