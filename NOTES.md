@@ -1,22 +1,7 @@
 # Notes
 
 ## Open questions about the spec
-- **What does comparing two rings mean if they hash keys differently?** A key then has a different
-  hash on each ring, so no list of ranges could be exact. The comparison is refused. Rings that
-  differ only in their point hash or their density can be compared. The ring can't tell two
-  key hashes apart if their stored arguments are `==`, as two Sets in different orders are. A hash
-  that depends on such a difference breaks rule 6, so README.md rules it out. But nothing enforces
-  that, and the wrong answer is silent. Should it be ruled out by type? The user would then pass the
-  hash's settings as a value that can't hold a Map, a Set or a float, which changes `Ring.new` for
-  every caller.
-- **Is a weight of 0 a node with no points, or no node?** Here it's no node, so a node that's on the
-  ring can always serve as a replica.
-- **Should a huge weight be refused before memory runs out?** The spec gives no limit, so the only
-  one is the 2^32 - 1 points that fit the layout. A weight of a million is accepted, and needs about
-  5 GB. The alternative is a limit that the caller chooses, with a lower default.
-- **Must replicas be quick when weights are very uneven?** The spec only asks that of the owner.
-  With weights of 16,384, 16,384 and 1, listing all three takes about 300 times as long as listing
-  two. The alternative is an index of each node's points, which costs memory on every ring.
+None.
 
 ## Rules that must always hold
 1. My key belongs to the node with the next point around the ring, and has an owner whenever the
@@ -33,3 +18,19 @@
 8. Finding my key's owner takes time that's logarithmic in the number of points.
 9. Listing replicas takes that time too, plus a walk that stops as soon as it has enough nodes, or
    all that the ring has.
+10. The ranges that a node holds cover just the hashes whose replica list has that node.
+11. When I compare two rings' replica lists, my key's hash is in a reported range just when its list
+    changed, if only in order, and that range names both lists.
+12. If each node starts with what it holds on the old ring, and fetches and drops as planned, it ends
+    with exactly what it holds on the new ring. It never fetches what it has, or from a node that
+    didn't hold it.
+13. A fetch's sources are all the nodes of the old list. Those that have left the ring come last, and
+    each group keeps its old order.
+14. With the count unchanged, when one node joins or gains weight, no other node fetches anything.
+    When one leaves or loses weight, no other drops anything.
+15. Every list of ranges ascends without overlapping or wrapping, and two ranges that touch are
+    joined unless they name different nodes, or the same ones in a different order.
+16. Every comparison refuses rings that hash keys differently, and accepts rings that differ in
+    density or in how they hash points.
+17. For a few replicas, finding what a node holds, which lists change or the plan takes time roughly
+    in proportion to the rings' points, even when weights are very uneven.
