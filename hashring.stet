@@ -6,7 +6,7 @@
 
 pub module
 
-part moves, terms, proofs/ring
+part holdings, moves, terms, proofs/ring
 
 import ./members {
   gives_weight, in_order, is_membership, rank_of, repeats_a_node, weight_of, with_weight,
@@ -15,6 +15,7 @@ import ./points {
   Point, arc_end, arc_of, arc_rank, binary_digits, distance, is_ascending, is_met_first, is_walk,
   next_ranks, scan_to_arc,
 }
+import ./sweep { Sweep }
 
 // A node's share of the keys, relative to the others. A node whose weight is 0 isn't on the ring.
 pub type Weight = members.Weight

@@ -1,12 +1,13 @@
 // A slow ring that's written from the spec's words, and the small worlds in which it's compared
 // with the real one.
-import hashring { Ring }
+import hashring { HashRange, Ring }
 import splitmix
 
 // There are few nodes and weights, so that generated steps often name the same ones.
 pub type Node = Int where 0 <= it <= 4
 pub type SmallWeight = Int where 0 <= it <= 3
 pub type SmallDensity = Int where 1 <= it <= 3
+pub type SmallCount = Int where 0 <= it <= 6
 
 // Where points may land. All but the first make hashes collide.
 pub type Spread = anywhere | eight_places | both_ends | one_place
@@ -23,6 +24,24 @@ pub fn own_hash(key: u64) -> u64 { key }
 // Gives "b" points at 200, 1200, 2200 and so on, and the other letters likewise.
 pub fn by_letter(node: Str, number: u32) -> u64 {
   u64(node[0] - 'a' + 1) * 100 + u64(number) * 1000
+}
+
+// Puts "E" on the same hash as "B", and the second point of "C" before its first.
+table placed(node: Str, number: u32) -> u64 {
+  "A" | 0 => 100
+  "B" | 0 => 200
+  "C" | 0 => 300
+  "C" | 1 => 150
+  "D" | 0 => 250
+  "E" | 0 => 200
+  else    => panic("that point has no place")
+}
+
+// Returns a ring of the points above, on which each letter that's listed adds 1 to a node's weight.
+pub fn placed_ring(letters: Str) -> Ring<Text, u64> {
+  var ring = Ring<Text, u64>.new(own_hash, placed, density: 1)
+  for letter in letters.chars { ring.set_weight("{letter}", ring.weight("{letter}") + 1) }
+  ring
 }
 
 pub fn point_hash(node: Int, number: u32, layout: Layout) -> u64 {
@@ -85,6 +104,10 @@ pub fn Model.walk(self, from: u64) -> List<Int> {
   nodes
 }
 
+pub fn Model.replicas(self, hash: u64, count: Int) -> List<Int> {
+  copy @walk(hash).first_items(count)
+}
+
 pub fn Model.owner(self, hash: u64) -> Int? { @walk(hash).first() }
 
 // Returns the ring's ends, and the hashes at and beside each point. Only there can an owner change.
@@ -92,4 +115,34 @@ pub fn Model.probes(self) -> List<u64> {
   var probes = Set.of([0, top])
   for (hash, _) in @points() { probes.extend([hash -% 1, hash, hash +% 1]) }
   probes.keys()
+}
+
+// Cuts the ring at each point of these models, and returns each piece's first and last hash, in
+// ascending order. All the hashes in a piece have the same replicas.
+pub fn pieces(models: [Model]) -> List<(u64, u64)> {
+  var ends = Set.of([top])
+  for model in models { ends.extend(model.points().map(point => point.0)) }
+  lasts = ends.keys().sorted()
+  List.filled_by(lasts.size, at => (if at == 0 { u64(0) } else { lasts[at - 1] + 1 }, lasts[at]))
+}
+
+// Joins the pieces that touch and have the same label.
+pub fn joined<Label: Equal + Copy + Owned>(
+  labeled: [(u64, u64, Label)],
+) -> List<(u64, u64, Label)> {
+  var ranges = List<(u64, u64, Label)>()
+  for (first, last, label) in labeled {
+    match ranges.find_where(range => range.1 == first - 1 and range.2 == label) {
+      some(at) => ranges[at].1 = last
+      none => ranges.push((first, last, label))
+    }
+  }
+
+  ranges
+}
+
+pub fn Model.held_by(self, node: Int, count: Int) -> List<HashRange> {
+  held = pieces([self]).filter(piece => @replicas(piece.0, count).has(node))
+  joined(held.map(((first, last)) => (first, last, node)))
+    .map(((first, last, _)) => HashRange { first, last })
 }
