@@ -1,6 +1,6 @@
 // A slow ring that's written from the spec's words, and the small worlds in which it's compared
 // with the real one.
-import hashring { HashRange, Ring }
+import hashring { HashRange, ReplicaChange, Ring }
 import splitmix
 
 // There are few nodes and weights, so that generated steps often name the same ones.
@@ -145,4 +145,19 @@ pub fn Model.held_by(self, node: Int, count: Int) -> List<HashRange> {
   held = pieces([self]).filter(piece => @replicas(piece.0, count).has(node))
   joined(held.map(((first, last)) => (first, last, node)))
     .map(((first, last, _)) => HashRange { first, last })
+}
+
+pub fn Model.changes_to(
+  self,
+  other: Model,
+  count: Int,
+  other_count: Int,
+) -> List<ReplicaChange<Int>> {
+  var changed = List<(u64, u64, (List<Int>, List<Int>))>()
+  for (first, last) in pieces([self, other]) {
+    (from, to) = (@replicas(first, count), other.replicas(first, other_count))
+    if from != to { changed.push((first, last, (from, to))) }
+  }
+
+  joined(changed).map(((first, last, (from, to))) => ReplicaChange { first, last, from, to })
 }

@@ -1,0 +1,65 @@
+// Compares two rings' replica lists.
+
+part of hashring
+
+// A range of hashes whose replica list changes. It includes both its ends, and never wraps.
+pub data ReplicaChange<Node> { first: u64, last: u64, from: List<Node>, to: List<Node> }
+
+pub fn ReplicaChange.covers(self, hash: u64) -> Bool { @first <= hash <= @last }
+
+// Returns the ranges of hashes whose `count` replicas on this ring differ from their `other_count`
+// replicas on the other, if only in order. They're in ascending order and don't overlap, and two
+// that touch have different lists.
+pub fn Ring.changes_to(
+  self,
+  other: Ring<Node, K>,
+  count: Count,
+  other_count: Count,
+) -> List<ReplicaChange<Node>> fails DifferentKeyHash {
+  if @hash_key != other.hash_key { fail DifferentKeyHash {} }
+
+  // Each pass handles the hashes from `last` down to just past the previous point of either ring.
+  var changes = List<ReplicaChange<Node>>(), last = u64.max_value()
+  var here = @sweep(count), there = other.sweep(other_count)
+  loop {
+    first = max(here.back_to(@points, last), there.back_to(other.points, last))
+    if not @has_same_nodes(here.ranks, other, there.ranks) {
+      (from, to) = (@nodes_of(here.ranks), other.nodes_of(there.ranks))
+      add_change_below(edit changes, ReplicaChange { first, last, from, to })
+    }
+
+    if first == 0 { break }
+    last = first - 1
+  }
+
+  changes.reverse()
+  changes
+}
+
+fn Ring.nodes_of(self, ranks: [u32]) -> List<Node> { ranks.map(rank => @members[rank].node) }
+
+// Most lists don't change, so they're compared without copying their nodes.
+fn Ring.has_same_nodes(self, ranks: [u32], other: Ring<Node, K>, other_ranks: [u32]) -> Bool {
+  if ranks.size != other_ranks.size { return false }
+  for at, rank in ranks {
+    if @members[rank].node != other.members[other_ranks[at]].node { return false }
+  }
+
+  true
+}
+
+// Adds to a list in descending order, and extends its lowest change if the new one leads into that.
+fn add_change_below<Node: Equal + Owned>(
+  edit changes: List<ReplicaChange<Node>>,
+  take change: ReplicaChange<Node>,
+) {
+  if edit changes.last() is some(lowest) and leads_into(change, lowest) {
+    lowest.first = change.first
+  } else {
+    changes.push(change)
+  }
+}
+
+fn leads_into<Node: Equal>(lower: ReplicaChange<Node>, higher: ReplicaChange<Node>) -> Bool {
+  touches(lower.last, higher.first) and lower.from == higher.from and lower.to == higher.to
+}
