@@ -1,6 +1,6 @@
 // A slow ring that's written from the spec's words, and the small worlds in which it's compared
 // with the real one.
-import hashring { HashRange, ReplicaChange, Ring }
+import hashring { Fetch, HashRange, ReplicaChange, Ring, Work }
 import splitmix
 
 // There are few nodes and weights, so that generated steps often name the same ones.
@@ -160,4 +160,25 @@ pub fn Model.changes_to(
   }
 
   joined(changed).map(((first, last, (from, to))) => ReplicaChange { first, last, from, to })
+}
+
+pub fn Model.plan_to(self, other: Model, count: Int, other_count: Int) -> List<Work<Int>> {
+  var plan = List<Work<Int>>()
+  for node in 0..5 {
+    var gained = List<(u64, u64, List<Int>)>(), lost = List<(u64, u64, Int)>()
+    for (first, last) in pieces([self, other]) {
+      (from, to) = (@replicas(first, count), other.replicas(first, other_count))
+      if from.has(node) and not to.has(node) { lost.push((first, last, node)) }
+      if to.has(node) and not from.has(node) {
+        // The sort is stable, and puts false before true.
+        gained.push((first, last, from.sorted_by(source => other.weights[source] == 0)))
+      }
+    }
+
+    fetches = joined(gained).map(((first, last, sources)) => Fetch { first, last, sources })
+    drops = joined(lost).map(((first, last, _)) => HashRange { first, last })
+    if fetches.size + drops.size > 0 { plan.push(Work { node, fetches, drops }) }
+  }
+
+  plan
 }
