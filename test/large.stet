@@ -37,4 +37,16 @@ fn main() {
   check(1_800 <= moved <= 2_200, "about 1% of the keys move")
   check(Set.of(after.replicas("user:1", size + 1)).size == size, "every node is a replica")
   Console.print("{moved} keys moved, in {moves.size} ranges")
+
+  // Going from two copies to three changes every list, which makes the largest plan.
+  plan = before.plan_to(after, 2, 3)
+  check(plan.size == size + 1, "every node has work")
+  for work in plan {
+    if work.node == "server-7" {
+      check(work.fetches.is_empty(), "the node that leaves fetches nothing")
+      check(work.drops == before.held_by(work.node, 2), "it drops all that it held")
+    } else {
+      check(not work.fetches.is_empty(), "every other node fetches")
+    }
+  }
 }

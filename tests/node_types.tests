@@ -1,6 +1,6 @@
 // Runs the model's worlds on other types of node and key. Five nodes of each type, in ascending
 // order, stand for the model's five numbers.
-import hashring { Member, RepeatedNode, Ring }
+import hashring { Fetch, Member, RepeatedNode, ReplicaChange, Ring, Work }
 import ./model { Layout, Step, model_after, point_hash }
 
 data Server is Ordered { host: Text, port: u16 }
@@ -64,6 +64,23 @@ fn expect_like_model<Node: Ordered + Key + Copy + Owned>(
     reported = moves.filter(move => move.covers(hash)).map(move => (move.from, move.to))
     if from == to { expect reported.is_empty() } else { expect reported == [(from, to)] }
   }
+
+  for at, node in nodes { expect after.held_by(node, 2) == new_model.held_by(at, 2) }
+
+  expect before.changes_to(after, 2, 3) == old_model.changes_to(new_model, 2, 3).map(change => {
+    ReplicaChange { first, last, from, to } = change
+    ReplicaChange { first, last, from: from.map(at => nodes[at]), to: to.map(at => nodes[at]) }
+  })
+
+  expect before.plan_to(after, 2, 3) == old_model.plan_to(new_model, 2, 3).map(work => {
+    fetches = work.fetches.map(fetch => Fetch {
+      first: fetch.first,
+      last: fetch.last,
+      sources: fetch.sources.map(at => nodes[at]),
+    })
+
+    Work { node: nodes[work.node], fetches, drops: work.drops }
+  })
 }
 
 test "records match the model" (layout: Layout, steps: List<Step>, more_steps: List<Step>) {
