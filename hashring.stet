@@ -192,6 +192,7 @@ pub fn Ring.replicas(self, key: K, count: Count) -> List<Node> {
 pub fn Ring.replicas_at(self, hash: u64, count: Count) -> List<Node> {
   claim result.size == min(count, @members.size)
   claim every at, node in result { @is_next(hash, node, result[..at]) }
+  claim result == @replica_list(hash, count)
 
   // It searches once, and then walks at most one lap, and only while it needs another node.
   claim points.is_before.calls.size <= binary_digits(@points.size)
@@ -203,6 +204,7 @@ pub fn Ring.replicas_at(self, hash: u64, count: Count) -> List<Node> {
   nodes = ranks.map(rank => @members[rank].node)
   proof walk_gives_replicas(self, hash, ranks, nodes)
   proof full_lap_meets_all(self, ranks)
+  proof only_replica_list(self, hash, count, nodes)
   nodes
 }
 

@@ -10,12 +10,34 @@ pub fn HashRange.covers(self, hash: u64) -> Bool { @first <= hash <= @last }
 // Returns the ranges of hashes whose `count` replicas include the node. They're in ascending order,
 // and don't overlap or touch.
 pub fn Ring.held_by(self, node: Node, count: Count) -> List<HashRange> {
+  claim are_apart(result)
+  claim every hash: u64 {
+    has_hash(result, hash) == @replica_list(hash, count).has(node)
+  }
+
   rank = rank_of(@members, node) else return []
 
   // Each pass handles the hashes from `last` down to the start of its arc.
   var held = List<HashRange>(), sweep = @sweep(count), last = u64.max_value()
   loop {
+    invariant @is_sweep(sweep, count, last)
+    invariant every range in held { last < range.first <= range.last }
+    invariant every at in 1..held.size { held[at].last + 1 < held[at - 1].first }
+    invariant every hash: u64 {
+      if hash > last { has_hash(held, hash) == @replica_list(hash, count).has(node) }
+    }
+
+    decreases last
+
     first = sweep.back_to(@points, last)
+    prove every hash: u64 {
+      if first <= hash <= last {
+        @replica_list(hash, count).has(node) == sweep.ranks.any(each => each == rank)
+      }
+    } by {
+      walk_gives_list(self, hash, count, sweep.ranks)
+    }
+
     if sweep.ranks.any(each => each == rank) { add_below(edit held, HashRange { first, last }) }
     if first == 0 { break }
     last = first - 1
@@ -25,7 +47,20 @@ pub fn Ring.held_by(self, node: Node, count: Count) -> List<HashRange> {
   held
 }
 
-fn Ring.sweep(self, count: Count) -> Sweep { Sweep.new(@points, min(count, @members.size)) }
+fn Ring.sweep(self, count: Count) -> Sweep {
+  claim @is_sweep(result, count, u64.max_value())
+
+  sweep = Sweep.new(@points, min(count, @members.size))
+  proof full_lap_meets_all(self, sweep.ranks)
+  sweep
+}
+
+// Whether this is a sweep of the ring's replica lists, which hasn't gone below the hash.
+spec fn Ring.is_sweep(self, sweep: Sweep, count: Count, hash: u64) -> Bool {
+  sweep.arc <= @points.size
+    and sweep.ranks.size == min(count, @members.size)
+    and sweep.can_reach(@points, hash)
+}
 
 // Adds to a list in descending order, and extends its lowest range if the new one touches that.
 fn add_below(edit ranges: List<HashRange>, range: HashRange) {

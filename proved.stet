@@ -186,6 +186,7 @@ pub fn make_every_call<Node: Ordered + Key + Copy + Owned, K>(
   _ = (ring.weight(node), ring.owner(key), ring.replicas(key, count))
   _ = (ring.owner_at(hash), ring.replicas_at(hash, count))
   _ = ring.moves_to(other).any(move => move.covers(hash)) catch _ { false }
+  _ = ring.held_by(node, count).any(range => range.covers(hash))
 
   // Each change gets the ring as it came, so that no earlier one narrows what it's proved for.
   var removed = copy ring, weighted = copy ring, replaced = copy ring

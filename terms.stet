@@ -63,6 +63,28 @@ pub spec fn Ring.is_next(self, hash: u64, node: Node, skipped: [Node]) -> Bool {
   not skipped.has(node) and any number: u32 { @is_next_point(hash, node, number, skipped) }
 }
 
+// The replica list of the keys that have this hash.
+pub spec fn Ring.replica_list(self, hash: u64, count: Count) -> [Node] {
+  opaque
+
+  claim every node in result {
+    any member in @members { member.node == node }
+  }
+
+  @first_met(hash, min(count, @members.size))
+}
+
+spec fn Ring.first_met(self, hash: u64, count: Int) -> [Node] {
+  claim every node in result {
+    any member in @members { member.node == node }
+  }
+
+  if count <= 0 { return [] }
+  earlier = @first_met(hash, count - 1)
+  next = @members.first_where(member => @is_next(hash, member.node, earlier)) else return earlier
+  earlier + [next.node]
+}
+
 // Whether the point is one that a member's weight gives it.
 spec fn is_due<Node>(
   point: Point,
@@ -117,4 +139,14 @@ pub spec fn are_tidy<Node: Equal>(moves: [Move<Node>]) -> Bool {
     earlier.last < later.first
       and (earlier.last + 1 < later.first or earlier.from != later.from or earlier.to != later.to)
   }
+}
+
+// Whether the ranges are in ascending order, and none is empty or touches the next.
+pub spec fn are_apart(ranges: [HashRange]) -> Bool {
+  (every range in ranges { range.first <= range.last })
+    and every at in 1..ranges.size { ranges[at - 1].last + 1 < ranges[at].first }
+}
+
+pub spec fn has_hash(ranges: [HashRange], hash: u64) -> Bool {
+  any range in ranges { range.first <= hash <= range.last }
 }

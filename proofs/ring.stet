@@ -41,6 +41,60 @@ proof fn walk_gives_replicas<Node: Ordered + Key + Copy + Owned, K>(
   }
 }
 
+// No other list is as long as the replica list, and has the next node at each position.
+proof fn only_replica_list<Node: Ordered + Key + Copy + Owned, K>(
+  ring: Ring<Node, K>,
+  hash: u64,
+  count: Count,
+  nodes: [Node],
+) {
+  require nodes.size == min(count, ring.members.size)
+  require every at, node in nodes { ring.is_next(hash, node, nodes[..at]) }
+  claim nodes == ring.replica_list(hash, count)
+
+  only_first_met(ring, hash, nodes)
+}
+
+proof fn only_first_met<Node: Ordered + Key + Copy + Owned, K>(
+  ring: Ring<Node, K>,
+  hash: u64,
+  nodes: [Node],
+) {
+  require every at, node in nodes { ring.is_next(hash, node, nodes[..at]) }
+  decreases nodes.size
+  claim nodes == ring.first_met(hash, nodes.size)
+
+  if nodes.size > 0 {
+    last = nodes.size - 1
+    only_first_met(ring, hash, nodes[..last])
+    prove any member in ring.members { member.node == nodes[last] }
+    prove every member in ring.members {
+      ring.is_next(hash, member.node, nodes[..last]) == (member.node == nodes[last])
+    }
+  }
+}
+
+// A walk that's long enough has the ranks of the replica list's nodes.
+proof fn walk_gives_list<Node: Ordered + Key + Copy + Owned, K>(
+  ring: Ring<Node, K>,
+  hash: u64,
+  count: Count,
+  ranks: [u32],
+) {
+  require is_walk(ring.points, hash, ranks), ranks.size == min(count, ring.members.size)
+  require every rank in ranks { rank < ring.members.size }
+  claim ring.are_ranks_of(ranks, ring.replica_list(hash, count))
+
+  nodes = ranks.map(rank => ring.members[rank].node)
+  walk_gives_replicas(ring, hash, ranks, nodes)
+  only_replica_list(ring, hash, count, nodes)
+}
+
+spec fn Ring.are_ranks_of(self, ranks: [u32], nodes: [Node]) -> Bool {
+  ranks.size == nodes.size
+    and every at, rank in ranks { rank < @members.size and nodes[at] == @members[rank].node }
+}
+
 // Every member has a point, so a walk that has met each point's rank has met them all.
 proof fn full_lap_meets_all<Node: Ordered + Key + Copy + Owned, K>(
   ring: Ring<Node, K>,
