@@ -16,16 +16,53 @@ pub fn Ring.changes_to(
   count: Count,
   other_count: Count,
 ) -> List<ReplicaChange<Node>> fails DifferentKeyHash {
+  claim fails == (@hash_key != other.hash_key)
+  claim if succeeds {
+    every change in result { is_true_change(self, other, count, other_count, change) }
+  }
+
+  claim if succeeds {
+    every at in 1..result.size { is_change_before(result[at - 1], result[at]) }
+  }
+
+  claim if succeeds {
+    every hash: u64 {
+      has_change(result, hash)
+        == (@replica_list(hash, count) != other.replica_list(hash, other_count))
+    }
+  }
+
   if @hash_key != other.hash_key { fail DifferentKeyHash {} }
 
   // Each pass handles the hashes from `last` down to just past the previous point of either ring.
   var changes = List<ReplicaChange<Node>>(), last = u64.max_value()
   var here = @sweep(count), there = other.sweep(other_count)
   loop {
+    invariant @is_sweep(here, count, last) and other.is_sweep(there, other_count, last)
+    invariant every change in changes {
+      last < change.first and is_true_change(self, other, count, other_count, change)
+    }
+
+    invariant every at in 1..changes.size { is_change_before(changes[at], changes[at - 1]) }
+    invariant every hash: u64 {
+      if hash > last and @replica_list(hash, count) != other.replica_list(hash, other_count) {
+        has_change(changes, hash)
+      }
+    }
+
+    decreases last
+
     first = max(here.back_to(@points, last), there.back_to(other.points, last))
+    spec ours = @replica_list(last, count)
+    spec theirs = other.replica_list(last, other_count)
+    proof one_list_throughout(self, first, last, count, here.ranks)
+    proof one_list_throughout(other, first, last, other_count, there.ranks)
     if not @has_same_nodes(here.ranks, other, there.ranks) {
       (from, to) = (@nodes_of(here.ranks), other.nodes_of(there.ranks))
+      prove from == ours and to == theirs and from != to
       add_change_below(edit changes, ReplicaChange { first, last, from, to })
+    } else {
+      prove ours == theirs
     }
 
     if first == 0 { break }
@@ -36,10 +73,22 @@ pub fn Ring.changes_to(
   changes
 }
 
-fn Ring.nodes_of(self, ranks: [u32]) -> List<Node> { ranks.map(rank => @members[rank].node) }
+fn Ring.has_ranks(self, ranks: [u32]) -> Bool { ranks.all(rank => rank < @members.size) }
+
+fn Ring.nodes_of(self, ranks: [u32]) -> List<Node> {
+  require @has_ranks(ranks)
+  claim @are_ranks_of(ranks, result)
+
+  ranks.map(rank => @members[rank].node)
+}
 
 // Most lists don't change, so they're compared without copying their nodes.
 fn Ring.has_same_nodes(self, ranks: [u32], other: Ring<Node, K>, other_ranks: [u32]) -> Bool {
+  require @has_ranks(ranks), other.has_ranks(other_ranks)
+  claim result
+    == (ranks.size == other_ranks.size
+      and every at, rank in ranks { @members[rank].node == other.members[other_ranks[at]].node })
+
   if ranks.size != other_ranks.size { return false }
   for at, rank in ranks {
     if @members[rank].node != other.members[other_ranks[at]].node { return false }

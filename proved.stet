@@ -119,6 +119,26 @@ pub fn follow_moves<Node: Ordered + Key + Copy + Owned, K>(
   before.moves_to(after).first_where(move => move.covers(before.hash_of(key)))
 }
 
+// A key's hash is in a reported range just when its replica list changed, and that range names both
+// lists.
+pub proof fn changes_name_both_lists<Node: Ordered + Key + Copy + Owned, K>(
+  before: Ring<Node, K>,
+  after: Ring<Node, K>,
+  count: Count,
+  new_count: Count,
+  key: K,
+) {
+  require hashes_keys_alike(before, after)
+  claim if before.changes_to(after, count, new_count) returns changes
+      and before.replicas(key, count) returns from
+      and after.replicas(key, new_count) returns to {
+    hash = before.hash_of(key)
+    changes.any(change => change.covers(hash)) == (from != to) and every change in changes {
+      if change.covers(hash) { change.from == from and change.to == to }
+    }
+  }
+}
+
 // Two nodes can join, leave or change weight in either order.
 pub fn change_in_both_orders<Node: Ordered + Key + Copy + Owned, K>(
   ring: Ring<Node, K>,
@@ -178,6 +198,7 @@ pub fn make_every_call<Node: Ordered + Key + Copy + Owned, K>(
   weight: Weight,
   key: K,
   count: Count,
+  other_count: Count,
 ) {
   claim never panics
   claim terminates
@@ -187,6 +208,9 @@ pub fn make_every_call<Node: Ordered + Key + Copy + Owned, K>(
   _ = (ring.owner_at(hash), ring.replicas_at(hash, count))
   _ = ring.moves_to(other).any(move => move.covers(hash)) catch _ { false }
   _ = ring.held_by(node, count).any(range => range.covers(hash))
+  _ = ring.changes_to(other, count, other_count).any(change => change.covers(hash)) catch _ {
+    false
+  }
 
   // Each change gets the ring as it came, so that no earlier one narrows what it's proved for.
   var removed = copy ring, weighted = copy ring, replaced = copy ring

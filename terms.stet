@@ -150,3 +150,32 @@ pub spec fn are_apart(ranges: [HashRange]) -> Bool {
 pub spec fn has_hash(ranges: [HashRange], hash: u64) -> Bool {
   any range in ranges { range.first <= hash <= range.last }
 }
+
+// Whether all the hashes in the change's range have the two different lists that it names.
+pub spec fn is_true_change<Node: Ordered + Key + Copy + Owned, K>(
+  before: Ring<Node, K>,
+  after: Ring<Node, K>,
+  count: Count,
+  new_count: Count,
+  change: ReplicaChange<Node>,
+) -> Bool {
+  change.first <= change.last and change.from != change.to and every hash: u64 {
+    if change.first <= hash <= change.last {
+      before.replica_list(hash, count) == change.from
+        and after.replica_list(hash, new_count) == change.to
+    }
+  }
+}
+
+pub spec fn has_change<Node>(changes: [ReplicaChange<Node>], hash: u64) -> Bool {
+  any change in changes { change.first <= hash <= change.last }
+}
+
+// Whether one change ends before another starts, and couldn't be joined to it.
+pub spec fn is_change_before<Node: Equal>(
+  lower: ReplicaChange<Node>,
+  higher: ReplicaChange<Node>,
+) -> Bool {
+  lower.last < higher.first
+    and (lower.last + 1 < higher.first or lower.from != higher.from or lower.to != higher.to)
+}

@@ -90,6 +90,33 @@ proof fn walk_gives_list<Node: Ordered + Key + Copy + Owned, K>(
   only_replica_list(ring, hash, count, nodes)
 }
 
+// Hashes whose walks meet the same ranks have the same replica list.
+proof fn one_list_throughout<Node: Ordered + Key + Copy + Owned, K>(
+  ring: Ring<Node, K>,
+  first: u64,
+  last: u64,
+  count: Count,
+  ranks: [u32],
+) {
+  require first <= last, ranks.size == min(count, ring.members.size)
+  require every hash: u64 {
+    if first <= hash <= last { is_walk(ring.points, hash, ranks) }
+  }
+
+  claim ring.are_ranks_of(ranks, ring.replica_list(last, count))
+  claim every hash: u64 {
+    if first <= hash <= last {
+      ring.replica_list(hash, count) == ring.replica_list(last, count)
+    }
+  } by {
+    walk_gives_list(ring, hash, count, ranks)
+  }
+
+  prove is_walk(ring.points, last, ranks)
+
+  walk_gives_list(ring, last, count, ranks)
+}
+
 spec fn Ring.are_ranks_of(self, ranks: [u32], nodes: [Node]) -> Bool {
   ranks.size == nodes.size
     and every at, rank in ranks { rank < @members.size and nodes[at] == @members[rank].node }

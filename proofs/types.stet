@@ -16,6 +16,7 @@ pub data Inputs<Node: Ordered + Key + Copy + Owned, K> {
   one: Member<Node>,
   another: Member<Node>,
   count: Count,
+  other_count: Count,
 }
 
 pub fn laws_for_ints(take inputs: Inputs<Int, Int>, key: Int) { use_every_law(inputs, key) }
@@ -25,13 +26,16 @@ pub fn laws_for_lists(take inputs: Inputs<Site, Str>, key: Str) { use_every_law(
 
 // A law that's used here is proved for all its arguments, and not only for these.
 fn use_every_law<Node: Ordered + Key + Copy + Owned, K>(take inputs: Inputs<Node, K>, key: K) {
-  Inputs { ring, other, listed, one, another, count } = take inputs
+  Inputs { ring, other, listed, one, another, count, other_count } = take inputs
 
   // These aren't steps toward a claim. Without them, the lemmas would be proved for Int alone.
   proof {
     replicas_are_sound(ring, key, count)
     same_weights_same_owner(ring, ring, key)
     same_weights_same_replicas(ring, ring, key, count)
+    if hashes_keys_alike(ring, other) {
+      changes_name_both_lists(ring, other, count, other_count, key)
+    }
   }
 
   _ = follow_moves(ring, other, key)
@@ -39,7 +43,7 @@ fn use_every_law<Node: Ordered + Key + Copy + Owned, K>(take inputs: Inputs<Node
   var changed = copy ring
   change_weight(edit changed, one.node, one.weight, key)
   remove_node(edit changed, one.node, key)
-  make_every_call(ring, other, listed, one.node, one.weight, key, count)
+  make_every_call(ring, other, listed, one.node, one.weight, key, count, other_count)
 }
 
 // A proof covers the hash functions that the program stores. These look their answers up in tables,
