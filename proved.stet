@@ -212,6 +212,11 @@ pub fn make_every_call<Node: Ordered + Key + Copy + Owned, K>(
     false
   }
 
+  _ = ring.plan_to(other, count, other_count)
+      .any(work => work.fetches.any(fetch => fetch.covers(hash))) catch _ {
+    false
+  }
+
   // Each change gets the ring as it came, so that no earlier one narrows what it's proved for.
   var removed = copy ring, weighted = copy ring, replaced = copy ring
   removed.remove(node)

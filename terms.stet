@@ -67,6 +67,7 @@ pub spec fn Ring.is_next(self, hash: u64, node: Node, skipped: [Node]) -> Bool {
 pub spec fn Ring.replica_list(self, hash: u64, count: Count) -> [Node] {
   opaque
 
+  claim are_distinct(result)
   claim every node in result {
     any member in @members { member.node == node }
   }
@@ -75,6 +76,7 @@ pub spec fn Ring.replica_list(self, hash: u64, count: Count) -> [Node] {
 }
 
 spec fn Ring.first_met(self, hash: u64, count: Int) -> [Node] {
+  claim are_distinct(result)
   claim every node in result {
     any member in @members { member.node == node }
   }
@@ -83,6 +85,12 @@ spec fn Ring.first_met(self, hash: u64, count: Int) -> [Node] {
   earlier = @first_met(hash, count - 1)
   next = @members.first_where(member => @is_next(hash, member.node, earlier)) else return earlier
   earlier + [next.node]
+}
+
+pub spec fn are_distinct<Node: Equal>(nodes: [Node]) -> Bool {
+  every j in 0..nodes.size {
+    every i in 0..j { nodes[i] != nodes[j] }
+  }
 }
 
 // Whether the point is one that a member's weight gives it.
@@ -178,4 +186,43 @@ pub spec fn is_change_before<Node: Equal>(
 ) -> Bool {
   lower.last < higher.first
     and (lower.last + 1 < higher.first or lower.from != higher.from or lower.to != higher.to)
+}
+
+// Whether the fetches are in ascending order, don't overlap, and couldn't be joined into fewer.
+pub spec fn are_tidy_fetches<Node: Equal>(fetches: [Fetch<Node>]) -> Bool {
+  (every fetch in fetches { fetch.first <= fetch.last }) and every at in 1..fetches.size {
+    (lower, higher) = (fetches[at - 1], fetches[at])
+    lower.last < higher.first and (lower.last + 1 < higher.first or lower.sources != higher.sources)
+  }
+}
+
+pub spec fn has_fetch<Node>(fetches: [Fetch<Node>], hash: u64) -> Bool {
+  any fetch in fetches { fetch.first <= hash <= fetch.last }
+}
+
+// Whether each fetch that has the hash names these sources.
+pub spec fn fetches_from<Node: Equal>(fetches: [Fetch<Node>], hash: u64, sources: [Node]) -> Bool {
+  every fetch in fetches {
+    if fetch.first <= hash <= fetch.last { fetch.sources == sources }
+  }
+}
+
+// The sources for a range that had this replica list, if this is the new ring.
+pub spec fn Ring.sources_for(self, old_list: [Node]) -> [Node] {
+  opaque
+  old_list.filter(node => @weight(node) > 0) + old_list.filter(node => @weight(node) == 0)
+}
+
+// Whether the work is right for a hash whose replica list goes from one of these to the other.
+pub spec fn Ring.is_work_at(self, work: Work<Node>, hash: u64, from: [Node], to: [Node]) -> Bool {
+  has_fetch(work.fetches, hash) == (to.has(work.node) and not from.has(work.node))
+    and has_hash(work.drops, hash) == (from.has(work.node) and not to.has(work.node))
+    and fetches_from(work.fetches, hash, @sources_for(from))
+}
+
+// Whether a node has something to do, and its ranges are in order and joined.
+pub spec fn is_tidy_work<Node: Equal>(work: Work<Node>) -> Bool {
+  work.fetches.size + work.drops.size > 0
+    and are_tidy_fetches(work.fetches)
+    and are_apart(work.drops)
 }
