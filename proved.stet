@@ -139,6 +139,58 @@ pub proof fn changes_name_both_lists<Node: Ordered + Key + Copy + Owned, K>(
   }
 }
 
+// A node that starts with what it holds on the old ring, and fetches and drops as planned, ends
+// with what it holds on the new one. It never fetches what it has, or drops what it doesn't have.
+pub proof fn plan_reaches_new_ring<Node: Ordered + Key + Copy + Owned, K>(
+  before: Ring<Node, K>,
+  after: Ring<Node, K>,
+  count: Count,
+  new_count: Count,
+  node: Node,
+  hash: u64,
+) {
+  claim if before.plan_to(after, count, new_count) returns plan
+      and before.held_by(node, count) returns held
+      and after.held_by(node, new_count) returns due {
+    had = held.any(range => range.covers(hash))
+    fetched = any work in plan {
+      work.node == node and work.fetches.any(each => each.covers(hash))
+    }
+
+    dropped = any work in plan {
+      work.node == node and work.drops.any(each => each.covers(hash))
+    }
+
+    ((had or fetched) and not dropped) == due.any(range => range.covers(hash))
+      and not (fetched and had)
+      and not (dropped and not had)
+  }
+}
+
+// A fetch names just the nodes that held its range, and none that has left before one that hasn't.
+pub proof fn sources_held_the_range<Node: Ordered + Key + Copy + Owned, K>(
+  before: Ring<Node, K>,
+  after: Ring<Node, K>,
+  count: Count,
+  new_count: Count,
+  node: Node,
+  hash: u64,
+) {
+  claim if before.plan_to(after, count, new_count) returns plan
+      and before.held_by(node, count) returns held {
+    every work in plan {
+      every fetch in work.fetches {
+        if fetch.covers(hash) {
+          fetch.sources.has(node) == held.any(range => range.covers(hash))
+            and every at in 1..fetch.sources.size {
+              after.weight(fetch.sources[at - 1]) > 0 or after.weight(fetch.sources[at]) == 0
+            }
+        }
+      }
+    }
+  }
+}
+
 // Two nodes can join, leave or change weight in either order.
 pub fn change_in_both_orders<Node: Ordered + Key + Copy + Owned, K>(
   ring: Ring<Node, K>,

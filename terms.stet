@@ -210,6 +210,10 @@ pub spec fn fetches_from<Node: Equal>(fetches: [Fetch<Node>], hash: u64, sources
 // The sources for a range that had this replica list, if this is the new ring.
 pub spec fn Ring.sources_for(self, old_list: [Node]) -> [Node] {
   opaque
+
+  claim every node: Node { result.has(node) == old_list.has(node) }
+  claim every at in 1..result.size { @weight(result[at - 1]) > 0 or @weight(result[at]) == 0 }
+
   old_list.filter(node => @weight(node) > 0) + old_list.filter(node => @weight(node) == 0)
 }
 
