@@ -6,7 +6,7 @@
 
 pub module
 
-part changes, holdings, moves, plan, terms, proofs/plan, proofs/ring
+part changes, holdings, moves, plan, terms, proofs/lists, proofs/plan, proofs/ring
 
 import ./members {
   gives_weight, in_order, is_membership, rank_of, repeats_a_node, weight_of, with_weight,

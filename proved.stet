@@ -6,7 +6,10 @@
 
 part proofs/types
 
-import ./hashring { Count, Density, Member, Move, Ring, Weight, hashes_alike, hashes_keys_alike }
+import ./hashring {
+  Count, Density, Member, Move, Ring, Weight, differs_only_in, has_fetch, has_hash, hashes_alike,
+  hashes_keys_alike, joins_no_list,
+}
 
 // However two rings differ, a key moves only off a node that shrank or onto one that grew.
 pub proof fn no_needless_move<Node: Ordered + Key + Copy + Owned, K>(
@@ -186,6 +189,45 @@ pub proof fn sources_held_the_range<Node: Ordered + Key + Copy + Owned, K>(
               after.weight(fetch.sources[at - 1]) > 0 or after.weight(fetch.sources[at]) == 0
             }
         }
+      }
+    }
+  }
+}
+
+// With the count unchanged, when one node joins or gains weight, no other fetches anything. When
+// one leaves or loses weight, no other drops anything.
+pub proof fn no_needless_work<Node: Ordered + Key + Copy + Owned, K>(
+  before: Ring<Node, K>,
+  after: Ring<Node, K>,
+  node: Node,
+  count: Count,
+) {
+  require differs_only_in(before, after, node)
+  claim if before.plan_to(after, count, count) returns plan {
+    every work in plan {
+      if work.node != node {
+        (after.weight(node) < before.weight(node) or work.fetches.is_empty())
+          and (after.weight(node) > before.weight(node) or work.drops.is_empty())
+      }
+    }
+  }
+
+  if before.plan_to(after, count, count) returns plan {
+    prove every work in plan {
+      if work.node != node and after.weight(node) >= before.weight(node) { work.fetches.is_empty() }
+    } by {
+      if work.fetches.first() is some(fetch) {
+        prove has_fetch(work.fetches, fetch.first)
+        joins_no_list(before, after, work.node, fetch.first, count)
+      }
+    }
+
+    prove every work in plan {
+      if work.node != node and after.weight(node) <= before.weight(node) { work.drops.is_empty() }
+    } by {
+      if work.drops.first() is some(range) {
+        prove has_hash(work.drops, range.first)
+        joins_no_list(after, before, work.node, range.first, count)
       }
     }
   }
