@@ -32,13 +32,18 @@ pub fn Ring.changes_to(
     }
   }
 
+  // On each ring, it walks at most one lap to start with, and then passes each point at most once.
+  claim points.meet.calls.size <= @points.size + other.points.size
+  claim sweep.put_first.calls.size <= @points.size + other.points.size
+
   if @hash_key != other.hash_key { fail DifferentKeyHash {} }
 
   // Each pass handles the hashes from `last` down to just past the previous point of either ring.
   var changes = List<ReplicaChange<Node>>(), last = u64.max_value()
-  var here = @sweep(count), there = other.sweep(other_count)
+  var here = @start_sweep(count), there = other.start_sweep(other_count)
   loop {
     invariant @is_sweep(here, count, last) and other.is_sweep(there, other_count, last)
+    invariant sweep.put_first.calls.size == @points.size - here.arc + other.points.size - there.arc
     invariant every change in changes {
       last < change.first and is_true_change(self, other, count, other_count, change)
     }

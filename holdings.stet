@@ -15,12 +15,17 @@ pub fn Ring.held_by(self, node: Node, count: Count) -> List<HashRange> {
     has_hash(result, hash) == @replica_list(hash, count).has(node)
   }
 
+  // It walks at most one lap to start with, and then passes each point at most once.
+  claim points.meet.calls.size <= @points.size
+  claim sweep.put_first.calls.size <= @points.size
+
   rank = rank_of(@members, node) else return []
 
   // Each pass handles the hashes from `last` down to the start of its arc.
-  var held = List<HashRange>(), sweep = @sweep(count), last = u64.max_value()
+  var held = List<HashRange>(), here = @start_sweep(count), last = u64.max_value()
   loop {
-    invariant @is_sweep(sweep, count, last)
+    invariant @is_sweep(here, count, last)
+    invariant sweep.put_first.calls.size == @points.size - here.arc
     invariant every range in held { last < range.first <= range.last }
     invariant every at in 1..held.size { held[at].last + 1 < held[at - 1].first }
     invariant every hash: u64 {
@@ -29,16 +34,16 @@ pub fn Ring.held_by(self, node: Node, count: Count) -> List<HashRange> {
 
     decreases last
 
-    first = sweep.back_to(@points, last)
+    first = here.back_to(@points, last)
     prove every hash: u64 {
       if first <= hash <= last {
-        @replica_list(hash, count).has(node) == sweep.ranks.any(each => each == rank)
+        @replica_list(hash, count).has(node) == here.ranks.any(each => each == rank)
       }
     } by {
-      walk_gives_list(self, hash, count, sweep.ranks)
+      walk_gives_list(self, hash, count, here.ranks)
     }
 
-    if sweep.ranks.any(each => each == rank) { add_below(edit held, HashRange { first, last }) }
+    if here.ranks.any(each => each == rank) { add_below(edit held, HashRange { first, last }) }
     if first == 0 { break }
     last = first - 1
   }
@@ -47,19 +52,12 @@ pub fn Ring.held_by(self, node: Node, count: Count) -> List<HashRange> {
   held
 }
 
-fn Ring.sweep(self, count: Count) -> Sweep {
+fn Ring.start_sweep(self, count: Count) -> Sweep {
   claim @is_sweep(result, count, u64.max_value())
 
-  sweep = Sweep.new(@points, min(count, @members.size))
-  proof full_lap_meets_all(self, sweep.ranks)
-  sweep
-}
-
-// Whether this is a sweep of the ring's replica lists, which hasn't gone below the hash.
-spec fn Ring.is_sweep(self, sweep: Sweep, count: Count, hash: u64) -> Bool {
-  sweep.arc <= @points.size
-    and sweep.ranks.size == min(count, @members.size)
-    and sweep.can_reach(@points, hash)
+  start = Sweep.new(@points, min(count, @members.size))
+  proof full_lap_meets_all(self, start.ranks)
+  start
 }
 
 // Adds to a list in descending order, and extends its lowest range if the new one touches that.

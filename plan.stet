@@ -39,6 +39,10 @@ pub fn Ring.plan_to(
     }
   }
 
+  // On each ring, it walks at most one lap to start with, and then passes each point at most once.
+  claim points.meet.calls.size <= @points.size + other.points.size
+  claim sweep.put_first.calls.size <= @points.size + other.points.size
+
   changes = @changes_to(other, count, other_count)
   var by_node = Map<Node, Work<Node>>()
   for at, change in changes {

@@ -122,6 +122,13 @@ spec fn Ring.are_ranks_of(self, ranks: [u32], nodes: [Node]) -> Bool {
     and every at, rank in ranks { rank < @members.size and nodes[at] == @members[rank].node }
 }
 
+// Whether this is a sweep of the ring's replica lists, which hasn't gone below the hash.
+spec fn Ring.is_sweep(self, state: Sweep, count: Count, hash: u64) -> Bool {
+  state.arc <= @points.size
+    and state.ranks.size == min(count, @members.size)
+    and state.can_reach(@points, hash)
+}
+
 // Every member has a point, so a walk that has met each point's rank has met them all.
 proof fn full_lap_meets_all<Node: Ordered + Key + Copy + Owned, K>(
   ring: Ring<Node, K>,
