@@ -49,6 +49,12 @@ fn make_every_call<Node: Ordered + Key + Copy + Owned>(
   moved = before.moves_to(ring).any(move => move.covers(hash))
   Console.print("{ring.weight(b)} {ring.owner(key) == b} {moved == (before.owner_at(hash) == a)}")
   Console.print("{before.replicas(key, weight).size} {ring.replicas_at(hash, weight).size}")
+
+  held = before.held_by(a, weight).any(range => range.covers(hash))
+  changed = before.changes_to(ring, weight, weight).any(change => change.covers(hash))
+  plan = ring.plan_to(before, weight, weight)
+  fetched = plan.any(work => work.node == a and work.fetches.any(fetch => fetch.covers(hash)))
+  Console.print("{held} {changed} {fetched}")
 }
 
 fn main() {
@@ -69,5 +75,5 @@ fn main() {
 END
 
 stet prove --thorough
-each="3 true true,2 1,"
+each="3 true true,2 1,true true true,"
 test "$(stet run -- user:42 3 | tr '\n' ,)" = "$each$each$each$each"
