@@ -1,7 +1,8 @@
 # hashring
 A consistent hash ring for Stet programs. It assigns keys to weighted nodes, lists each key's
 replicas, and reports exactly which ranges of hashes change owner when nodes join, leave or change
-weight. Use it to place a cache's entries on servers, or to divide sites among a crawler's workers.
+weight. For a store that keeps several copies, it plans what each node must fetch and may drop. Use
+it to place a cache's entries on servers, or to divide sites among a crawler's workers.
 
 Add it to your project with `stet add DIR local/hashring`, where DIR is this folder.
 
@@ -31,6 +32,43 @@ fn main() {
 
 demo/main.stet is a longer example, which counts the entries that move when a server joins.
 
+## Carrying out a join
+`moves_to` only tells you about owners. If you keep several copies of each key, ask for a plan.
+
+```stet
+before = copy ring
+ring.set_weight("elder", 1)
+store["elder"] = Set()
+carry_out(edit store, before.plan_to(ring, 3, 3))  // Three copies before, and three after.
+```
+
+```stet
+// The hashes of the keys that each server has, which stand in for its data.
+type Store = Map<Text, Set<u64>>
+
+fn carry_out(edit store: Store, plan: [Work<Text>]) {
+  for work in plan {
+    for fetch in work.fetches {
+      // With no sources, no server had this range. A real store would try each source in turn.
+      source = fetch.sources.first() else continue
+      fetched = store[source].filter(hash => fetch.covers(hash))
+      store[work.node].add_all(fetched)
+    }
+  }
+
+  // Only now that every fetch has finished is it safe to drop anything.
+  for work in plan {
+    store[work.node].retain(hash => not work.drops.any(range => range.covers(hash)))
+  }
+}
+```
+
+demo/join.stet is the whole program.
+
+**A drop is safe only once the fetches have finished,** on every node. The node that drops a range
+may be another's only live source for it, so don't do each node's fetches and drops in turn. And if
+the new ring is empty or the new count is 0, the plan drops every copy and fetches none.
+
 ## Calls
 | Call | What it does |
 |-|-|
@@ -43,19 +81,31 @@ demo/main.stet is a longer example, which counts the entries that move when a se
 | `replicas(key, count)` | The owner and then the next distinct nodes. It has all the nodes if there are fewer than `count`. |
 | `hash_of(key)`, `owner_at(hash)`, `replicas_at(hash, count)` | A key's hash, and the same lookups by hash. |
 | `moves_to(other)` | The ranges whose owner is different on the other ring. It fails with `DifferentKeyHash` unless both rings were given the same `hash_key`, with the same stored arguments. |
+| `held_by(node, count)` | The ranges whose replica list has the node. There are none if it isn't on the ring. |
+| `changes_to(other, count, other_count)` | The ranges whose replica list is different on the other ring, if only in order. Each ring has its own count. It fails as `moves_to` does. |
+| `plan_to(other, count, other_count)` | The `Work` of each node that has some, in ascending order of node. It fails as `moves_to` does. |
 
 - **Nodes** can be of any ordered type that holds no float, such as Text, Int or a record that says
   `is Ordered`. When points collide, the least node comes first.
 - **Hash functions** are named functions, and may store arguments, as in `keyed_hash(_, secret)`.
   Both should spread their results over the same range. Programs that have to agree on owners need
-  the same functions and density. `moves_to` compares the key hashes' stored arguments with `==`, so
+  the same functions and density, but rings that differ in density or `hash_point` can be compared.
+  `moves_to`, `changes_to` and `plan_to` compare the key hashes' stored arguments with `==`, so
   a key's hash mustn't depend on what `==` ignores, which includes the order of a stored Map or Set
-  and the sign of a float's zero. If it does, keys that change owner are left out with no error. If
+  and the sign of a float's zero. If it does, keys that move are left out with no error. If
   their order matters, store items in a List. A ring whose key hash stores a NaN can't be compared
   at all, even with its own copy.
 - **A move** has `first`, `last`, `from` and `to`. It includes both ends and never wraps, so a
   stretch that crosses the top of the ring is two moves. Moves are in ascending order, and those that
   touch and have the same owners are joined. `from` or `to` is none if that ring is empty.
+- **The other ranges** also have `first`, `last` and `covers(hash)`. They include both ends, never
+  wrap and ascend without overlapping, and those that touch are joined unless their lists differ. A
+  `HashRange` has nothing more. A `ReplicaChange` has the old and new lists, `from` and `to`.
+- **A node's `Work`** has its `node`, its `fetches` and its `drops`. It fetches a range where it's in
+  the new list and not the old, and drops one where it's in the old list and not the new, so a change
+  of order alone makes no work. A `Fetch` has `sources`, which are all the nodes of the old list, and
+  so may be empty. Those that have left the ring come last, since they may be dead, and each group
+  keeps its old order.
 - **Shares are approximate.** A node with p points is typically off by about 1/√p of its share,
   which is 8% at 160 points.
 - **Keep weights small,** such as 1, 2 and 4, since each point takes 16 bytes, and a change needs
@@ -76,6 +126,18 @@ with a weight of 1 for each node.
 | 100 | 50 ns | 110 ns | 0.4 ms | 0.1 ms | 0.6 ms |
 | 10,000 | 350 ns | 660 ns | 27 ms | 16 ms | 86 ms |
 
+For a few replicas, `held_by`, `changes_to` and `plan_to` take time roughly in proportion to the
+points, however uneven the weights are. These are for three replicas, when one node joins.
+
+| Nodes | `held_by` | `changes_to` | `plan_to` |
+|-:|-:|-:|-:|
+| 100 | 0.1 ms | 0.2 ms | 0.5 ms |
+| 10,000 | 7 ms | 23 ms | 23 ms |
+
+Each range that changes has its own copy of its lists, so a large answer costs more. Planning a third
+copy on 10,000 nodes changes all 1.6 million lists, and takes about 2 s and 700 MB. The time also
+grows with the count, and for a plan with its square.
+
 ## What's proved
 These are proved for four kinds of ring: Int nodes with Int keys, and with Str keys, Text nodes and
 two records (a host and a port, and a list of texts and an array of bytes). The hashes come from
@@ -90,6 +152,18 @@ tables that may hold anything, so they can collide.
 - The moves between two rings cover exactly the hashes whose owner differs, name the right owners,
   are in order, and don't overlap. If both rings have the very same key hash, a move covers a key's
   hash just when that key changes owner.
+- The ranges that a node holds cover exactly the hashes whose replica list has it.
+- The changes between two rings cover exactly the hashes whose replica list differs, and name both
+  lists. If both rings have the very same key hash, a change covers a key's hash just when that key's
+  list changes.
+- The plan lists just the nodes that have work, in order, each with exactly the fetches, sources and
+  drops that are described above. A node that starts with what it holds on the old ring and follows
+  the plan ends with what it holds on the new one. It never fetches what it has, or from a node that
+  didn't hold it.
+- All of those ranges are in order, don't overlap, and are joined wherever they can be. A comparison
+  is refused just when the key hashes aren't `==`.
+- With the same count, hash functions and density, when one node joins or gains weight, no other
+  fetches anything. When one leaves or loses weight, no other drops anything.
 - A change sets just the weights that it was asked to. It's refused only for a repeated node or too
   many points, and then the ring is as it was. The error is `RepeatedNode` just when a node repeats.
 - No call panics or runs forever, given hash functions that don't, and enough memory. A negative
@@ -101,19 +175,23 @@ later version did some other way.
 - The search for an owner takes at most 1 + log2(n) steps, on a ring that stores n points.
 - Listing replicas takes one such search and a walk of at most one lap. The walk stops as soon as it
   has enough nodes, or all that there are.
+- `held_by`, `changes_to` and `plan_to` each take one walk of at most a lap on each ring, and then
+  pass each point at most once.
 - A change hashes no point that the ring already has.
 
 ## What's only tested
 - **Real time.** test/speed.stet fails if an owner or a few replicas take over 20 times as long on a
   ring with 1,000 times the points. test/large.stet changes and compares rings of 1.6 million
-  points. The times in the table are only measured.
+  points. test/uneven.stet fails if the three calls for planning take over 10 s together, with
+  weights of 4,096, 4,096 and 1. The times in the tables are only measured.
 - **Other types.** Tuples as nodes and records as keys are compared with a slow model, as Int, Text
   and record nodes are.
 - **Importing it.** test/importer.sh proves a separate program under `must not panic`, with texts,
   records, arrays and lists as nodes. Your program's proof is made afresh for your own types, and
   nothing guarantees that the prover finds it for every type.
-- That shares follow weights and improve with density, that no point is stored twice, and the
-  wording of the errors.
+- That shares follow weights and improve with density, that no point is stored twice, that the
+  changes for one replica are the same ranges as the moves, and the wording of the errors.
 
-Nothing checks that your hash functions spread their results well, or that a key's hash depends
-only on what `==` can see of its stored arguments.
+Nothing checks that your store finishes its fetches before it drops, that your hash functions spread
+their results well, or that a key's hash depends only on what `==` can see of its stored
+arguments.
