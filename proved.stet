@@ -7,8 +7,8 @@
 part proofs/types
 
 import ./hashring {
-  Count, Density, Member, Move, Ring, Weight, differs_only_in, has_fetch, has_hash, hashes_alike,
-  hashes_keys_alike, joins_no_list,
+  Count, Density, Member, Move, Ring, Weight, differs_only_in, hashes_alike, hashes_keys_alike,
+  joins_no_list,
 }
 
 // However two rings differ, a key moves only off a node that shrank or onto one that grew.
@@ -217,7 +217,6 @@ pub proof fn no_needless_work<Node: Ordered + Key + Copy + Owned, K>(
       if work.node != node and after.weight(node) >= before.weight(node) { work.fetches.is_empty() }
     } by {
       if work.fetches.first() is some(fetch) {
-        prove has_fetch(work.fetches, fetch.first)
         joins_no_list(before, after, work.node, fetch.first, count)
       }
     }
@@ -226,7 +225,6 @@ pub proof fn no_needless_work<Node: Ordered + Key + Copy + Owned, K>(
       if work.node != node and after.weight(node) <= before.weight(node) { work.drops.is_empty() }
     } by {
       if work.drops.first() is some(range) {
-        prove has_hash(work.drops, range.first)
         joins_no_list(after, before, work.node, range.first, count)
       }
     }

@@ -25,7 +25,6 @@ pub fn Sweep.new(points: [Point], count: Size) -> Sweep {
   claim if is_ascending(points) { result.can_reach(points, u64.max_value()) }
 
   ranks = next_ranks(points, 0, count)
-  proof if is_ascending(points) { last_arc_wraps(points, ranks) }
   Sweep { arc: points.size, ranks }
 }
 

@@ -25,6 +25,8 @@ internal proof fn joins_no_list<Node: Ordered + Key + Copy + Owned, K>(
   claim if after.replica_list(hash, count).has(node) { before.replica_list(hash, count).has(node) }
 
   (from, to) = (before.replica_list(hash, count), after.replica_list(hash, count))
+
+  // Both lists have the next node at each position.
   first_met_is_full(before, hash, min(count, before.members.size))
   first_met_is_full(after, hash, min(count, after.members.size))
   if to.find(node) is some(place) and not from.has(node) {

@@ -156,10 +156,6 @@ proof fn no_change_between<Node: Equal>(changes: [ReplicaChange<Node>], done: In
       not has_change(changes, hash)
     }
   }
-
-  prove every j in 0..changes.size {
-    every i in 0..j { changes[i].last < changes[j].first }
-  }
 }
 
 proof fn one_more_change<Node: Ordered + Key + Copy + Owned, K>(

@@ -113,8 +113,6 @@ proof fn one_list_throughout<Node: Ordered + Key + Copy + Owned, K>(
   }
 
   prove is_walk(ring.points, last, ranks)
-
-  walk_gives_list(ring, last, count, ranks)
 }
 
 spec fn Ring.are_ranks_of(self, ranks: [u32], nodes: [Node]) -> Bool {

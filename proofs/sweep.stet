@@ -39,30 +39,9 @@ spec fn with_first(ranks: [u32], rank: u32) -> [u32] {
   }
 }
 
-proof fn last_arc_wraps(points: [Point], ranks: [u32]) {
-  require is_ascending(points), is_walk(points, 0, ranks)
-  claim is_walk_from(points, points.size, ranks)
-
-  prove every at, rank in ranks { is_next_from(points, points.size, rank, ranks[..at]) } by {
-    if points.find_where(
-      point => point.rank == rank and is_met_first(points, 0, point, ranks[..at])
-    ) is some(found) {
-      prove is_first_from(points, points.size, found, ranks[..at])
-    }
-  }
-}
-
 proof fn arc_gives_walk(points: [Point], arc: Int, hash: u64, ranks: [u32]) {
   require is_ascending(points), is_arc_of(points, hash, arc), is_walk_from(points, arc, ranks)
   claim is_walk(points, hash, ranks)
-
-  prove every at, point in points {
-    every size in 0..ranks.size {
-      if is_first_from(points, arc, at, ranks[..size]) {
-        is_met_first(points, hash, point, ranks[..size])
-      }
-    }
-  }
 }
 
 proof fn one_arc_back(points: [Point], arc: Int, later: [u32], ranks: [u32]) {
@@ -70,27 +49,14 @@ proof fn one_arc_back(points: [Point], arc: Int, later: [u32], ranks: [u32]) {
   require ranks == with_first(later, points[arc - 1].rank)
   claim is_walk_from(points, arc - 1, ranks)
 
+  // The point that was just passed is the first that the new walk meets.
+  prove is_first_from(points, arc - 1, arc - 1, ranks[..0])
+
+  // Each other rank is met at the same point as before, since that one is skipped from then on.
   passed = points[arc - 1].rank
   gap = later.find(passed) else (later.size - 1)
-  prove every at, rank in later { not later[..at].has(rank) }
-  prove is_first_from(points, arc - 1, arc - 1, ranks[..0])
   prove every at in 1..ranks.size { is_next_from(points, arc - 1, ranks[at], ranks[..at]) } by {
     was_at = if at <= gap { at - 1 } else { at }
     prove ranks[at] == later[was_at] and ranks[at] != passed
-    skipping_one_more(points, arc, ranks[at], later[..was_at], ranks[..at])
-  }
-}
-
-proof fn skipping_one_more(points: [Point], arc: Int, rank: u32, skipped: [u32], more: [u32]) {
-  require 0 < arc <= points.size, is_next_from(points, arc, rank, skipped)
-  require more.has(points[arc - 1].rank),
-    not more.has(rank),
-    every each in skipped { more.has(each) }
-  claim is_next_from(points, arc - 1, rank, more)
-
-  prove every at, point in points {
-    if point.rank == rank and is_first_from(points, arc, at, skipped) {
-      is_first_from(points, arc - 1, at, more)
-    }
   }
 }
