@@ -6,14 +6,14 @@
 
 pub module
 
-part changes, holdings, moves, plan, terms, proofs/lists, proofs/plan, proofs/ring
+part available, changes, holdings, moves, plan, terms, proofs/lists, proofs/plan, proofs/ring
 
 import ./members {
   gives_weight, in_order, is_membership, rank_of, repeats_a_node, weight_of, with_weight,
 }
 import ./points {
   Point, arc_end, arc_of, arc_rank, binary_digits, distance, is_ascending, is_met_first, is_walk,
-  next_ranks, scan_to_arc,
+  next_ranks, next_ranks_past, scan_to_arc,
 }
 import ./sweep { Sweep }
 

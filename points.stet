@@ -42,6 +42,15 @@ pub spec fn is_walk(points: [Point], hash: u64, ranks: [u32]) -> Bool {
   }
 }
 
+// The same, for a walk that skips the first few of the ranks.
+pub spec fn is_walk_past(points: [Point], hash: u64, ranks: [u32], skipped: Int) -> Bool {
+  every at, rank in ranks {
+    at < skipped or any point in points {
+      point.rank == rank and is_met_first(points, hash, point, ranks[..at])
+    }
+  }
+}
+
 // How many digits a number has in binary, which is 1 + log2(number), rounded down.
 pub spec fn binary_digits(number: Int) -> Int {
   claim result >= 0
@@ -109,19 +118,41 @@ pub fn next_ranks(points: [Point], hash: u64, count: Size) -> List<u32> {
   claim meet.calls.size <= points.size
   claim is_before.calls.size <= binary_digits(points.size)
 
+  next_ranks_past(points, hash, count, Set())
+}
+
+// The same, but the skipped ranks count as met already. They come first in the result, and are part
+// of the count.
+pub fn next_ranks_past(
+  points: [Point],
+  hash: u64,
+  count: Size,
+  take skipped: Set<u32>,
+) -> List<u32> {
+  spec known = (old skipped).keys()
+
+  claim result.size >= known.size and result[..known.size] == known
+  claim if is_ascending(points) { is_walk_past(points, hash, result, known.size) }
+  claim result.size <= max(count, known.size)
+  claim result.size >= count or every point in points { result.has(point.rank) }
+  claim before meet(met, _) { met.size < count }
+  claim meet.calls.size <= points.size
+  claim is_before.calls.size <= binary_digits(points.size)
+
   start = arc_of(points, hash)
-  var ranks = Set<u32>()
+  var ranks = skipped
   for step in 0..points.size {
-    invariant ranks.size <= count
+    invariant known.size <= ranks.size <= max(count, known.size)
+    invariant ranks.keys()[..known.size] == known
     invariant meet.calls.size <= step
-    invariant if is_ascending(points) { is_walk(points, hash, ranks.keys()) }
+    invariant if is_ascending(points) { is_walk_past(points, hash, ranks.keys(), known.size) }
     invariant every passed, point in points {
       if start <= passed < start + step or passed < start + step - points.size {
         ranks.has(point.rank)
       }
     }
 
-    if ranks.size == count { break }
+    if ranks.size >= count { break }
     at = if start + step < points.size { start + step } else { start + step - points.size }
     prove if is_ascending(points) and not ranks.has(points[at].rank) {
       is_met_first(points, hash, points[at], ranks.keys())

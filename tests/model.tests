@@ -108,6 +108,18 @@ pub fn Model.replicas(self, hash: u64, count: Int) -> List<Int> {
   copy @walk(hash).first_items(count)
 }
 
+// Leaves out each replica that's down, and finds it a stand-in if there is one.
+pub fn Model.available_replicas(self, hash: u64, count: Int, down: [Int]) -> List<Int> {
+  replicas = @replicas(hash, count)
+  var nodes = replicas.filter(node => not down.has(node))
+  for _ in replicas.filter(node => down.has(node)) {
+    stand_in = @walk(hash).first_where(node => not down.has(node) and not nodes.has(node))
+    nodes.push(stand_in else break)
+  }
+
+  nodes
+}
+
 pub fn Model.owner(self, hash: u64) -> Int? { @walk(hash).first() }
 
 // Returns the ring's ends, and the hashes at and beside each point. Only there can an owner change.

@@ -1,0 +1,101 @@
+import hashring { Ring }
+import ./model { Layout, Node, SmallCount, Step, model_after, own_hash, ring_after }
+
+// "E" collides with "B".
+table placed(node: Str, number: u32) -> u64 {
+  "A" | 0 => 100
+  "B" | 0 => 200
+  "B" | 1 => 250
+  "C" | 0 => 300
+  "D" | 0 => 400
+  "E" | 0 => 200
+  else    => panic("that point has no place")
+}
+
+fn four_nodes() -> Ring<Text, u64> {
+  var ring = Ring<Text, u64>.new(own_hash, placed, density: 1)
+  for node in ["A", "B", "C", "D"] { ring.set_weight(node, 1) }
+  ring
+}
+
+test "only a replica that's down is replaced, and the ring stays as it was" {
+  ring = four_nodes()
+  expect ring.available_replicas(50, 3, []) == ["A", "B", "C"]
+  expect ring.available_replicas(50, 3, ["D"]) == ["A", "B", "C"]
+  expect ring.available_replicas(50, 3, ["C"]) == ["A", "B", "D"]
+  expect ring.replicas(50, 3) == ["A", "B", "C"]
+}
+
+test "a count of 1 gives the owner's stand-in" {
+  expect four_nodes().available_replicas(50, 1, ["A"]) == ["B"]
+  expect four_nodes().available_replicas(50, 1, ["B", "A"]) == ["C"]
+}
+
+test "the list is empty for a count of 0 or an empty ring" {
+  empty = Ring<Text, u64>.new(own_hash, placed)
+  down: List<Text> = each([], ["A"], ["B", "A"])
+  expect four_nodes().available_replicas(50, 0, down).is_empty()
+  expect empty.available_replicas(50, 2, down).is_empty()
+}
+
+test "the search for a stand-in wraps past the top" {
+  expect four_nodes().available_replicas(250, 2, ["D"]) == ["C", "A"]
+  expect four_nodes().available_replicas_at(401, 1, ["A"]) == ["B"]
+}
+
+test "naming a node twice, or one that isn't on the ring, makes no difference" {
+  expect four_nodes().available_replicas(50, 2, ["E", "B", "B"]) == ["A", "C"]
+  expect four_nodes().available_replicas(50, 4, ["E", "B", "B"]) == ["A", "C", "D"]
+}
+
+test "all the points of a node that's down are skipped" {
+  var ring = four_nodes()
+  ring.set_weight("B", 2)
+  expect ring.available_replicas(50, 2, ["B"]) == ["A", "C"]
+}
+
+test "when points collide, only the one whose node is down is skipped" {
+  var ring = four_nodes()
+  ring.set_weight("E", 1)
+  expect ring.available_replicas(150, 1, ["B"]) == ["E"]
+  expect ring.available_replicas(150, 1, ["E"]) == ["B"]
+}
+
+test "stand-ins come after the replicas that are up" {
+  expect four_nodes().available_replicas(50, 3, ["A"]) == ["B", "C", "D"]
+}
+
+test "the list is shorter if no node can stand in" {
+  count = each(3, Int.max_value())
+  expect four_nodes().available_replicas(50, count, ["C", "A"]) == ["B", "D"]
+  expect four_nodes().available_replicas(50, count, ["A", "B", "C", "D"]).is_empty()
+}
+
+test "available replicas match the model's" (layout: Layout, steps: List<Step>, down: List<Node>) {
+  ring = ring_after(layout, steps)
+  model = model_after(layout, steps)
+
+  // A long list has every node down, so its shorter starts are tried too.
+  for size in [0, 1, 2, 3, down.size] {
+    named = down.first_items(size)
+    for key in model.probes() {
+      for count in 0..=6 {
+        expect ring.available_replicas(key, count, named)
+          == model.available_replicas(key, count, named)
+      }
+    }
+  }
+}
+
+test "the answer is what the ring would give if the down nodes were removed" (
+  layout: Layout,
+  steps: List<Step>,
+  count: SmallCount,
+  down: [Node; 2],
+) {
+  ring = ring_after(layout, steps)
+  smaller = ring_after(layout, steps + [:remove(down[0]), :remove(down[1])])
+  for key in model_after(layout, steps).probes() {
+    expect ring.available_replicas(key, count, down) == smaller.replicas(key, count)
+  }
+}
