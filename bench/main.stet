@@ -28,6 +28,11 @@ fn main() {
 
     time("owner", lookups, () => keys.count(key => ring.owner(key) == "server-1"))
     time("3 replicas", lookups, () => keys.sum(key => ring.replicas(key, 3).size))
+    down = List.filled_by(5, n => "server-{n}")
+    time("3 with 5 down", lookups, () => {
+      keys.sum(key => ring.available_replicas(key, 3, down).size)
+    })
+
     time("all replicas", 1, () => ring.replicas("user:1", size).size)
 
     before = copy ring

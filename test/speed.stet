@@ -3,7 +3,7 @@
 // A binary search takes two or three times as long on the large ring, and a pass over all the
 // points or the nodes takes hundreds of times as long. The limit lies far from both, and it's a
 // ratio, so that it suits any machine.
-import hashring { Density, Member, Ring }
+import hashring { Density, Member, Ring, Weight }
 import splitmix
 
 const most_slowdown = 20.0
@@ -22,6 +22,13 @@ fn hash_point(node: Int, number: u32) -> u64 {
 fn ring_of(nodes: Size, density: Density) -> TestRing {
   var ring = TestRing.new(hash_key, hash_point, density)
   ring.set_members(List.filled_by(nodes, node => Member<Int> { node }))
+  ring
+}
+
+// Nodes 0 and 1 have this weight, and node 2 has a weight of 1.
+fn with_light_node(weight: Weight) -> TestRing {
+  var ring = ring_of(3, 1)
+  for node in [0, 1] { ring.set_weight(node, weight) }
   ring
 }
 
@@ -57,12 +64,32 @@ fn main() {
   (few, many) = (ring_of(10, 160), ring_of(10_000, 160))
   compare("the owner", few, many, (ring, key) => (ring.owner(key) else -1) >= 0)
   compare("3 replicas", few, many, (ring, key) => ring.replicas(key, 3).size == 3)
+  compare("3 replicas with 5 down", few, many, (ring, key) => {
+    ring.available_replicas(key, 3, [8, 1, 5, 2, 7]).size == 3
+  })
 
   // A walk also has to stop once it has every node, even if it was asked for more.
   (sparse, dense) = (ring_of(4, 400), ring_of(4, 400_000))
   for count in [0, 1, 4, 5] {
     compare("{count} replicas of 4", sparse, dense, (ring, key) => {
       ring.replicas(key, count).size == min(count, 4)
+    })
+  }
+
+  // Or once it has every node that's up, however the others were named.
+  compare("4 replicas with 1 of 4 down", sparse, dense, (ring, key) => {
+    ring.available_replicas(key, 4, [2, 9, 2]).size == 3
+  })
+
+  compare("1 replica with all 4 down", sparse, dense, (ring, key) => {
+    ring.available_replicas(key, 1, [0, 1, 2, 3]).is_empty()
+  })
+
+  // It mustn't walk on to a light node that it doesn't need, whether that one is up or down.
+  (even, uneven) = (with_light_node(1), with_light_node(100_000))
+  for down in [0, 2] {
+    compare("1 replica with node {down} of 3 down", even, uneven, (ring, key) => {
+      ring.available_replicas(key, 1, [down, 9]).size == 1
     })
   }
 }

@@ -60,6 +60,8 @@ fn expect_like_model<Node: Ordered + Key + Copy + Owned>(
     to = new_model.owner(hash).map(at => nodes[at])
     expect before.owner(key) == from and after.owner(key) == to
     expect after.replicas(key, 5) == new_model.walk(hash).map(at => nodes[at])
+    expect after.available_replicas(key, 2, [nodes[3], nodes[1], nodes[3]])
+      == new_model.available_replicas(hash, 2, [1, 3]).map(at => nodes[at])
 
     reported = moves.filter(move => move.covers(hash)).map(move => (move.from, move.to))
     if from == to { expect reported.is_empty() } else { expect reported == [(from, to)] }
