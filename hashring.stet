@@ -6,14 +6,23 @@
 
 pub module
 
-part available, changes, holdings, moves, plan, terms, proofs/lists, proofs/plan, proofs/ring
+part available
+part changes
+part holdings
+part moves
+part plan
+part terms
+part proofs/available
+part proofs/lists
+part proofs/plan
+part proofs/ring
 
 import ./members {
   gives_weight, in_order, is_membership, rank_of, repeats_a_node, weight_of, with_weight,
 }
 import ./points {
   Point, arc_end, arc_of, arc_rank, binary_digits, distance, is_ascending, is_met_first, is_walk,
-  next_ranks, next_ranks_past, scan_to_arc,
+  is_walk_past, next_ranks, next_ranks_past, scan_to_arc,
 }
 import ./sweep { Sweep }
 

@@ -286,6 +286,7 @@ pub fn make_every_call<Node: Ordered + Key + Copy + Owned, K>(
   ring: Ring<Node, K>,
   other: Ring<Node, K>,
   listed: [Member<Node>],
+  down: [Node],
   node: Node,
   weight: Weight,
   key: K,
@@ -298,6 +299,7 @@ pub fn make_every_call<Node: Ordered + Key + Copy + Owned, K>(
   hash = ring.hash_of(key)
   _ = (ring.weight(node), ring.owner(key), ring.replicas(key, count))
   _ = (ring.owner_at(hash), ring.replicas_at(hash, count))
+  _ = (ring.available_replicas(key, count, down), ring.available_replicas_at(hash, count, down))
   _ = ring.moves_to(other).any(move => move.covers(hash)) catch _ { false }
   _ = ring.held_by(node, count).any(range => range.covers(hash))
   _ = ring.changes_to(other, count, other_count).any(change => change.covers(hash)) catch _ {

@@ -87,6 +87,11 @@ spec fn Ring.first_met(self, hash: u64, count: Int) -> [Node] {
   earlier + [next.node]
 }
 
+// How many of the ring's nodes aren't down.
+pub spec fn Ring.count_up(self, down: [Node]) -> Int {
+  @members.count(member => not down.has(member.node))
+}
+
 pub spec fn are_distinct<Node: Equal>(nodes: [Node]) -> Bool {
   every j in 0..nodes.size {
     every i in 0..j { nodes[i] != nodes[j] }

@@ -13,6 +13,7 @@ pub data Inputs<Node: Ordered + Key + Copy + Owned, K> {
   ring: Ring<Node, K>,
   other: Ring<Node, K>,
   listed: List<Member<Node>>,
+  down: List<Node>,
   one: Member<Node>,
   another: Member<Node>,
   count: Count,
@@ -26,7 +27,7 @@ pub fn laws_for_lists(take inputs: Inputs<Site, Str>, key: Str) { use_every_law(
 
 // A law that's used here is proved for all its arguments, and not only for these.
 fn use_every_law<Node: Ordered + Key + Copy + Owned, K>(take inputs: Inputs<Node, K>, key: K) {
-  Inputs { ring, other, listed, one, another, count, other_count } = take inputs
+  Inputs { ring, other, listed, down, one, another, count, other_count } = take inputs
 
   // These aren't steps toward a claim. Without them, the lemmas would be proved for Int alone.
   proof {
@@ -46,7 +47,7 @@ fn use_every_law<Node: Ordered + Key + Copy + Owned, K>(take inputs: Inputs<Node
   var changed = copy ring
   change_weight(edit changed, one.node, one.weight, key)
   remove_node(edit changed, one.node, key)
-  make_every_call(ring, other, listed, one.node, one.weight, key, count, other_count)
+  make_every_call(ring, other, listed, down, one.node, one.weight, key, count, other_count)
 }
 
 // A proof covers the hash functions that the program stores. These look their answers up in tables,
