@@ -4,7 +4,7 @@
 // A generic law is proved only for the types that it's used with, so add each new one to
 // use_every_law, in proofs/types.stet.
 
-part proofs/types
+part proofs/stand_ins, proofs/types
 
 import ./hashring {
   Count, Density, Member, Move, Ring, Weight, differs_only_in, hashes_alike, hashes_keys_alike,
@@ -101,6 +101,66 @@ pub proof fn replicas_are_sound<Node: Ordered + Key + Copy + Owned, K>(
   claim if ring.replicas(key, count) returns replicas {
     (count == 0 or replicas.first() == ring.owner(key))
       and every node in replicas { ring.weight(node) > 0 and replicas.count_of(node) == 1 }
+  }
+}
+
+// No request goes to a node that's down or isn't on the ring, or to the same node twice.
+pub proof fn never_names_a_down_node<Node: Ordered + Key + Copy + Owned, K>(
+  ring: Ring<Node, K>,
+  key: K,
+  count: Count,
+  down: [Node],
+) {
+  claim if ring.available_replicas(key, count, down) returns nodes {
+    every node in nodes {
+      not down.has(node) and ring.weight(node) > 0 and nodes.count_of(node) == 1
+    }
+  }
+}
+
+// No replica that's up is passed over, and if they're all up, the answer is the replica list.
+pub proof fn replicas_that_are_up_stay<Node: Ordered + Key + Copy + Owned, K>(
+  ring: Ring<Node, K>,
+  key: K,
+  count: Count,
+  down: [Node],
+) {
+  claim if ring.replicas(key, count) returns replicas
+      and ring.available_replicas(key, count, down) returns nodes {
+    (every replica in replicas { down.has(replica) or nodes.has(replica) })
+      and (nodes == replicas or any replica in replicas { down.has(replica) })
+  }
+
+  if ring.replicas(key, count) returns replicas
+      and ring.available_replicas(key, count, down) returns nodes {
+    prove every at, replica in replicas { down.has(replica) or nodes.has(replica) } by {
+      is_not_passed_over(ring, ring.hash_of(key), down, nodes, replica, replicas[..at])
+    }
+
+    if every replica in replicas { not down.has(replica) } {
+      no_more_than_are_up(ring, down, replicas)
+      same_walk_if_all_up(ring, ring.hash_of(key), down, nodes, replicas)
+    }
+  }
+}
+
+// Only which of the ring's nodes are named matters, and not in what order or how often.
+pub proof fn same_down_nodes_same_answer<Node: Ordered + Key + Copy + Owned, K>(
+  ring: Ring<Node, K>,
+  key: K,
+  count: Count,
+  down: [Node],
+  other_down: [Node],
+) {
+  require every member in ring.members { down.has(member.node) == other_down.has(member.node) }
+  claim if ring.available_replicas(key, count, down) returns ours
+      and ring.available_replicas(key, count, other_down) returns theirs {
+    ours == theirs
+  }
+
+  if ring.available_replicas(key, count, down) returns ours
+      and ring.available_replicas(key, count, other_down) returns theirs {
+    one_walk_past_the_same_nodes(ring, ring.hash_of(key), down, other_down, ours, theirs)
   }
 }
 

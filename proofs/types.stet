@@ -32,6 +32,9 @@ fn use_every_law<Node: Ordered + Key + Copy + Owned, K>(take inputs: Inputs<Node
   // These aren't steps toward a claim. Without them, the lemmas would be proved for Int alone.
   proof {
     replicas_are_sound(ring, key, count)
+    never_names_a_down_node(ring, key, count, down)
+    replicas_that_are_up_stay(ring, key, count, down)
+    same_down_nodes_same_answer(ring, key, count, down, down)
     no_needless_work(ring, ring, one.node, count)
     plan_reaches_new_ring(ring, other, count, other_count, one.node, ring.hash_of(key))
     sources_held_the_range(ring, other, count, other_count, one.node, ring.hash_of(key))
