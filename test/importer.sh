@@ -55,6 +55,9 @@ fn make_every_call<Node: Ordered + Key + Copy + Owned>(
   plan = ring.plan_to(before, weight, weight)
   fetched = plan.any(work => work.node == a and work.fetches.any(fetch => fetch.covers(hash)))
   Console.print("{held} {changed} {fetched}")
+
+  up = before.available_replicas(key, weight, [a])
+  Console.print("{up == [b]} {ring.available_replicas_at(hash, weight, [a, b]).size}")
 }
 
 fn main() {
@@ -75,5 +78,5 @@ fn main() {
 END
 
 stet prove --thorough
-each="3 true true,2 1,true true true,"
+each="3 true true,2 1,true true true,true 0,"
 test "$(stet run -- user:42 3 | tr '\n' ,)" = "$each$each$each$each"
