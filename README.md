@@ -32,6 +32,21 @@ fn main() {
 
 demo/main.stet is a longer example, which counts the entries that move when a server joins.
 
+## When a node is down
+If a node is only down for a while, leave the ring as it is, and name that node in the lookup. On
+the ring above, before cedar is removed:
+
+```stet
+down: List<Text> = ["cedar"]
+Console.print(ring.replicas("user:42", 2).join(", "))  // cedar, birch
+Console.print(ring.available_replicas("user:42", 2, down).join(", "))  // birch, amber
+Console.print(ring.available_replicas("user:42", 1, down).first() else "nobody")  // birch
+```
+
+**A stand-in doesn't have the key's data until you copy it there.** Here amber is one. The replicas
+that are up come first and the stand-ins after them, so if every replica is down, no node in the
+answer has the data. A node is a stand-in if it isn't in `replicas` for the count that you store.
+
 ## Carrying out a join
 `moves_to` only tells you about owners. If you keep several copies of each key, ask for a plan.
 
@@ -79,7 +94,8 @@ the new ring is empty or the new count is 0, the plan drops every copy and fetch
 | `weight(node)`, `members` | A node's weight, or 0 if it's absent, and all the nodes in ascending order. |
 | `owner(key)` | The node with the first point at or after the key's hash, or none if the ring is empty. |
 | `replicas(key, count)` | The owner and then the next distinct nodes. It has all the nodes if there are fewer than `count`. |
-| `hash_of(key)`, `owner_at(hash)`, `replicas_at(hash, count)` | A key's hash, and the same lookups by hash. |
+| `available_replicas(key, count, down)` | The replicas that aren't down, and then the next nodes that are up, as stand-ins for the rest. It's shorter if too few are up. `down` may be in any order, repeat a node, or name one that isn't on the ring. |
+| `hash_of(key)`, `owner_at(hash)`, `replicas_at(hash, count)`, `available_replicas_at(hash, count, down)` | A key's hash, and the same lookups by hash. |
 | `moves_to(other)` | The ranges whose owner is different on the other ring. It fails with `DifferentKeyHash` unless both rings were given the same `hash_key`, with the same stored arguments. |
 | `held_by(node, count)` | The ranges whose replica list has the node. There are none if it isn't on the ring. |
 | `changes_to(other, count, other_count)` | The ranges whose replica list is different on the other ring, if only in order. Each ring has its own count. It fails as `moves_to` does. |
@@ -126,6 +142,10 @@ with a weight of 1 for each node.
 | 100 | 50 ns | 110 ns | 0.4 ms | 0.1 ms | 0.6 ms |
 | 10,000 | 350 ns | 660 ns | 27 ms | 16 ms | 86 ms |
 
+`available_replicas` adds a binary search for each node that you name, so three replicas with five
+nodes down take about 1 µs on 10,000 nodes. Its walk has to pass the down nodes' points, so it's
+longer if they have most of the weight.
+
 For a few replicas, `held_by`, `changes_to` and `plan_to` take time roughly in proportion to the
 points, however uneven the weights are. These are for three replicas, when one node joins.
 
@@ -149,6 +169,9 @@ tables that may hold anything, so they can collide.
   however they were built.
 - A replica list starts with the owner, has the next distinct nodes in order, and is short only if
   the ring has too few.
+- The available replicas are the next distinct nodes that aren't down, in order, and are short only
+  if too few are up. They include each of the key's replicas that's up, and are the replica list if
+  all of those are. The answer depends only on which of the ring's nodes are named as down.
 - The moves between two rings cover exactly the hashes whose owner differs, name the right owners,
   are in order, and don't overlap. If both rings have the very same key hash, a move covers a key's
   hash just when that key changes owner.
@@ -174,24 +197,27 @@ These are proved too, but they count the calls of one helper each, and wouldn't 
 later version did some other way.
 - The search for an owner takes at most 1 + log2(n) steps, on a ring that stores n points.
 - Listing replicas takes one such search and a walk of at most one lap. The walk stops as soon as it
-  has enough nodes, or all that there are.
+  has enough nodes, or all that there are. So does listing available replicas, whose walk stops at
+  enough nodes that are up, or all of those. The searches for the down nodes aren't counted.
 - `held_by`, `changes_to` and `plan_to` each take one walk of at most a lap on each ring, and then
   pass each point at most once.
 - A change hashes no point that the ring already has.
 
 ## What's only tested
 - **Real time.** test/speed.stet fails if an owner or a few replicas take over 20 times as long on a
-  ring with 1,000 times the points. test/large.stet changes and compares rings of 1.6 million
-  points. test/uneven.stet fails if the three calls for planning take over 10 s together, with
-  weights of 4,096, 4,096 and 1. The times in the tables are only measured.
+  ring with 1,000 times the points, with or without nodes down. test/stand_ins.stet fails if 100,000
+  lookups take over 10 s, with five of 10,000 nodes down. test/large.stet changes and compares rings
+  of 1.6 million points. test/uneven.stet fails if the three calls for planning take over 10 s
+  together, with weights of 4,096, 4,096 and 1. The other times are only measured.
 - **Other types.** Tuples as nodes and records as keys are compared with a slow model, as Int, Text
   and record nodes are.
 - **Importing it.** test/importer.sh proves a separate program under `must not panic`, with texts,
   records, arrays and lists as nodes. Your program's proof is made afresh for your own types, and
   nothing guarantees that the prover finds it for every type.
 - That shares follow weights and improve with density, that no point is stored twice, that the
-  changes for one replica are the same ranges as the moves, and the wording of the errors.
+  changes for one replica are the same ranges as the moves, that the available replicas are what the
+  ring would give with the down nodes removed, and the wording of the errors.
 
-Nothing checks that your store finishes its fetches before it drops, that your hash functions spread
-their results well, or that a key's hash depends only on what `==` can see of its stored
-arguments.
+Nothing checks that your store finishes its fetches before it drops, that it copies data to a
+stand-in, that your hash functions spread their results well, or that a key's hash depends only on
+what `==` can see of its stored arguments.
