@@ -129,7 +129,7 @@ the new ring is empty or the new count is 0, the plan drops every copy and fetch
   with `TooManyPoints`. That many take 64 GiB, so memory may run out first, and a weight that comes
   from outside needs a limit of your own.
 - **Under `must not panic`,** a program can make every call, if its hash functions can't panic.
-  Stet then proves the package's guards again for that program's types, which takes some seconds.
+  Stet then proves the package's guards again for that program's types, which can take a minute.
 
 ## Speed
 Finding an owner is a binary search. A change passes over all the points, though it hashes only the
@@ -159,49 +159,56 @@ copy on 10,000 nodes changes all 1.6 million lists, and takes about 2 s and 700 
 grows with the count, and for a plan with its square.
 
 ## What's proved
-These are proved for four kinds of ring: Int nodes with Int keys, and with Str keys, Text nodes and
-two records (a host and a port, and a list of texts and an array of bytes). The hashes come from
-tables that may hold anything, so they can collide.
+The rules below are proved for any hashes, even ones that collide, on four kinds of ring. One has
+Int nodes and Int keys. The other three have Str keys, and their nodes are Texts, records of a host
+and a port, or records that hold a list and an array.
+
+**Lookups**
 - A key's owner is the node with the next point around the ring, and only an empty ring has no owner.
+- A replica list starts with the owner, has the next distinct nodes in order, and is short only if
+  the ring has too few.
+- `available_replicas` gives the next distinct nodes that aren't down, in order, and is short only
+  if too few are up. It includes each of the key's replicas that's up, and if they all are, it's the
+  replica list. Order, repeats and unknown nodes in `down` make no difference.
+- `held_by` covers exactly the hashes whose replica list has the node.
+
+**Changing the nodes**
+- `set_weight`, `remove` and `set_members` set just the weights that you ask for. They fail only for
+  a repeated node or too many points, and then leave the ring as it was. The error is `RepeatedNode`
+  just when a node repeats.
 - Adding a node or raising its weight moves keys only onto it. Lowering its weight moves only keys
   that it held, and removing it moves exactly those.
 - Two rings with the same hash functions, density and weights give the same owners and replicas,
   however they were built.
-- A replica list starts with the owner, has the next distinct nodes in order, and is short only if
-  the ring has too few.
-- The available replicas are the next distinct nodes that aren't down, in order, and are short only
-  if too few are up. They include each of the key's replicas that's up, and are the replica list if
-  all of those are. The answer depends only on which of the ring's nodes are named as down.
-- The moves between two rings cover exactly the hashes whose owner differs, name the right owners,
-  are in order, and don't overlap. If both rings have the very same key hash, a move covers a key's
-  hash just when that key changes owner.
-- The ranges that a node holds cover exactly the hashes whose replica list has it.
-- The changes between two rings cover exactly the hashes whose replica list differs, and name both
-  lists. If both rings have the very same key hash, a change covers a key's hash just when that key's
-  list changes.
-- The plan lists just the nodes that have work, in order, each with exactly the fetches, sources and
-  drops that are described above. A node that starts with what it holds on the old ring and follows
-  the plan ends with what it holds on the new one. It never fetches what it has, or from a node that
-  didn't hold it.
-- All of those ranges are in order, don't overlap, and are joined wherever they can be. A comparison
-  is refused just when the key hashes aren't `==`.
+
+**Comparing two rings**
+- `moves_to` covers exactly the hashes whose owner differs, and names both owners.
+- `changes_to` covers exactly the hashes whose replica list differs, and names both lists.
+- `plan_to` lists just the nodes that have work, in order, each with exactly the fetches, sources
+  and drops that are described under Calls. A node that starts with the ranges that it holds on the
+  old ring, and follows the plan, ends with those that it holds on the new one. It never fetches a
+  range that it has, or from a node that didn't hold it.
 - With the same count, hash functions and density, when one node joins or gains weight, no other
   fetches anything. When one leaves or loses weight, no other drops anything.
-- A change sets just the weights that it was asked to. It's refused only for a repeated node or too
-  many points, and then the ring is as it was. The error is `RepeatedNode` just when a node repeats.
-- No call panics or runs forever, given hash functions that don't, and enough memory. A negative
-  weight or count, or a density below 1, doesn't fit its type, and is caught at run time in the
-  caller if it can't be ruled out.
+- A comparison is refused just when the rings' `hash_key` functions aren't `==`.
 
-These are proved too, but they count the calls of one helper each, and wouldn't see work that a
-later version did some other way.
+Those rules are about hashes. **They hold for your keys only if each key has the same hash on both
+rings.** The refusal doesn't quite guarantee that, since `==` ignores some differences in stored
+arguments, as "Hash functions" says above.
+
+**Every call**
+- Each list of ranges ascends without overlapping, and its ranges are joined wherever they can be.
+- No call panics or runs forever, given hash functions that don't, and enough memory. But passing a
+  negative weight or count, or a density below 1, panics in your own code.
+
+**How much work a call does.** These proofs count only the steps that they name. They leave out all
+other work, such as finding the down nodes, sorting points, and copying or comparing replica lists,
+so they don't prove how long a call takes.
 - The search for an owner takes at most 1 + log2(n) steps, on a ring that stores n points.
-- Listing replicas takes one such search and a walk of at most one lap. The walk stops as soon as it
-  has enough nodes, or all that there are. So does listing available replicas, whose walk stops at
-  enough nodes that are up, or all of those. The searches for the down nodes aren't counted.
-- `held_by`, `changes_to` and `plan_to` each take one walk of at most a lap on each ring, and then
-  pass each point at most once.
-- A change hashes no point that the ring already has.
+- `replicas` and `available_replicas` each take one such search, and a walk of at most one lap. The
+  walk stops as soon as it has enough nodes, or all that it could list.
+- `held_by`, `changes_to` and `plan_to` each walk at most twice as many points as the rings have.
+- Changing the nodes hashes no point that the ring already has.
 
 ## What's only tested
 - **Real time.** test/speed.stet fails if an owner or a few replicas take over 20 times as long on a
