@@ -1,5 +1,46 @@
 # Reviews
 
+## 2027-01-06, at d9d958d
+**No bug found.** This review looked where the one below didn't.
+
+### What I tried
+All of it was run from separate programs that import the package.
+- **One store through 1,994 plans in a row,** by README.md's `carry_out`. Each plan drew new nodes,
+  weights, count, density and point hash. After each, every node had just the keys that it should.
+- **A long-lived ring,** with 20,000 rounds of joins, exits and refused changes. It ended with the
+  same replica lists as a fresh ring, and took no more memory than after 200 rounds.
+- **Speed with many ties:** 10,000 nodes whose points are all on one hash, rise or fall with their
+  number, or ignore it. I also tried names of 250 bytes, and a million nodes with a point each. No
+  change or comparison took over a second, and neither did 100,000 lookups with a node down.
+- **Shares with README.md's hashes,** for names that are nearly alike: numbers, addresses, ports,
+  and prefixes of each other. They're typically off by 8%, as it says.
+- **Equal nodes that are written differently,** such as one time in two zones, or 1.0 and 1.00 as
+  Decimals. They count as one node. Uuids and the extremes of i128 work too.
+- **Lookups on several cores** agree with those on one, and changing a Frozen ring leaves its
+  copies alone.
+- **Misuse.** The compiler refuses six ways of changing a ring other than by its calls. Densities of
+  2^32 and the largest Int fail with `TooManyPoints`. A negative weight panics in the caller, and a
+  key hash that stores a NaN can't be compared, as README.md says.
+- **Shipping.** `stet release` passes in the package and in an importer, and so does the importer's
+  `stet prove deps`.
+
+I didn't try it in a page or from another language.
+
+### For the owner to decide
+These come on top of the five below. I don't count them as bugs, since no call breaks its word.
+1. **What's written to a stand-in stays there, and no plan moves it back.** On four nodes with one
+   copy, I stored 1,000 keys by `available_replicas_at` while one node was down. Once it was back,
+   228 weren't on their owner. Then a node joined and a stand-in left, each by the plan. The one
+   that left still had the only copy of 70 keys, which switching it off would lose. README.md warns
+   that a stand-in lacks the key's data, but not that the node that returns lacks what was written
+   meanwhile. Should it say to copy that back before carrying out a plan?
+2. **Adding 10,000 nodes one at a time takes 163 s,** where `set_members` takes 0.16 s. README.md
+   points to `set_members`, but both demos build their rings by `set_weight`. Setting the weight that
+   a node already has also takes 25 ms at that size, so a loop that refreshes each server's weight
+   would take minutes even if none had changed. Does that use matter?
+3. **`held_by` is slow if every node holds every key,** as the plan is (4, below). With 10,000 nodes
+   and a count of 10,000, it takes 7 s to give the one range from 0 to the top.
+
 ## 2027-01-06, at 148196e
 **No bug found.**
 
