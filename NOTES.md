@@ -1,9 +1,7 @@
 # Notes
 
 ## Open questions about the spec
-1. Where in the list does a stand-in go? The ticket's cases only have it replace the last replica,
-   so they don't say. It goes after the replicas that are up, since those have the data: if the
-   ring is A, B, C, D and A is down, [A, B, C] becomes [B, C, D] and not [D, B, C].
+None.
 
 ## Rules that must always hold
 1. My key belongs to the node with the next point around the ring, and has an owner whenever the
@@ -39,8 +37,9 @@
 18. When I say which nodes are down, the answer never names one of them.
 19. Each of my key's replicas that's up is still in that answer. If all of them are up, the answer is
     the replica list.
-20. The next nodes around the ring that are up stand in for the replicas that are down. The answer
-    never names a node twice, and is short only if too few nodes are up.
+20. The next nodes around the ring that are up stand in for the replicas that are down, and come
+    after the replicas that are up. The answer never names a node twice, and is short only if too
+    few nodes are up.
 21. It makes no difference in what order I name the down nodes, or if I name one twice, or one that
     isn't on the ring.
 22. That lookup takes a search for each node that I name and one for my key, plus a walk that stops
