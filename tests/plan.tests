@@ -12,6 +12,26 @@ fn fetch(first: u64, last: u64, sources: Str) -> Fetch<Text> {
 
 fn range(first: u64, last: u64) -> HashRange { HashRange { first, last } }
 
+// Carries out the plan in the order given, for a key that starts on these nodes. Returns those that
+// have it at the end, in ascending order.
+fn holders_after<N: Ordered + Key + Copy + Owned>(plan: [Work<N>], key: u64, had: [N]) -> List<N> {
+  var holders = Set.of(had)
+  for work in plan {
+    for fetched in work.fetches.filter(each => each.covers(key)) {
+      if fetched.sources.any(source => holders.has(source)) { holders.add(work.node) }
+    }
+
+    if work.drops.any(each => each.covers(key)) { _ = holders.swap_remove(work.node) }
+  }
+
+  holders.keys().sorted()
+}
+
+test "a key's only copy survives a join" {
+  plan = placed_ring("ABC").plan_to(placed_ring("ABCD"), 1, 1)
+  expect holders_after(plan, 225, ["C"]) == ["D"]
+}
+
 test "a node that joins fetches what the others drop" {
   expect placed_ring("ABC").plan_to(placed_ring("ABCD"), 2, 2) == [
     Work<Text> { node: "A", drops: [range(201, 250)] },
