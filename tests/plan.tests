@@ -12,24 +12,26 @@ fn fetch(first: u64, last: u64, sources: Str) -> Fetch<Text> {
 
 fn range(first: u64, last: u64) -> HashRange { HashRange { first, last } }
 
-// Carries out the plan in the order given, for a key that starts on these nodes. Returns those that
-// have it at the end, in ascending order.
-fn holders_after<N: Ordered + Key + Copy + Owned>(plan: [Work<N>], key: u64, had: [N]) -> List<N> {
+// Carries out the plan in the order given, for a key that starts on these nodes, and expects every
+// source to have the key when it's fetched. Returns the nodes that end with it.
+fn holders_after<N: Key + Copy + Owned>(plan: [Work<N>], key: u64, had: [N]) -> Set<N> {
   var holders = Set.of(had)
   for work in plan {
     for fetched in work.fetches.filter(each => each.covers(key)) {
-      if fetched.sources.any(source => holders.has(source)) { holders.add(work.node) }
+      expect fetched.sources.all(source => holders.has(source))
+      expect holders.add(work.node)
+      expect Set.of(fetched.sources) == Set.of(had)
     }
 
-    if work.drops.any(each => each.covers(key)) { _ = holders.swap_remove(work.node) }
+    if work.drops.any(each => each.covers(key)) { expect holders.swap_remove(work.node) }
   }
 
-  holders.keys().sorted()
+  holders
 }
 
 test "a key's only copy survives a join" {
   plan = placed_ring("ABC").plan_to(placed_ring("ABCD"), 1, 1)
-  expect holders_after(plan, 225, ["C"]) == ["D"]
+  expect holders_after(plan, 225, ["C"]).keys() == ["D"]
 }
 
 test "a node that joins fetches what the others drop" {
@@ -107,18 +109,8 @@ test "the plan matches the model's, and leaves each node with what it should hol
   expect plan == old_model.plan_to(new_model, count, new_count)
 
   for key in old_model.probes() + new_model.probes() {
-    had = Set.of(before.replicas(key, count))
-    var holders = copy had
-    for work in plan {
-      for fetched in work.fetches.filter(each => each.covers(key)) {
-        expect not holders.has(work.node) and Set.of(fetched.sources) == had
-        holders.add(work.node)
-      }
-
-      if work.drops.any(each => each.covers(key)) { expect holders.swap_remove(work.node) }
-    }
-
-    expect holders == Set.of(after.replicas(key, new_count))
+    expect holders_after(plan, key, before.replicas(key, count))
+      == Set.of(after.replicas(key, new_count))
   }
 }
 
