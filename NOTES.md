@@ -21,9 +21,10 @@ None.
 10. The ranges that a node holds cover just the hashes whose replica list has that node.
 11. When I compare two rings' replica lists, my key's hash is in a reported range just when its list
     changed, if only in order, and that range names both lists.
-12. If each node starts with what it holds on the old ring, and fetches and drops as planned, it ends
-    with exactly what it holds on the new ring. It never fetches what it has, or from a node that
-    didn't hold it.
+12. A plan has two stages: each node that fetches, and then each node that drops, both in ascending
+    order of node. If each key starts on its replicas and I carry out the plan in that order, every
+    source still has the range when it's fetched, and each node ends with exactly what it holds on
+    the new ring. No node fetches what it has.
 13. A fetch's sources are all the nodes of the old list. Those that have left the ring come last, and
     each group keeps its old order.
 14. With the count unchanged, when one node joins or gains weight, no other node fetches anything.

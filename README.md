@@ -61,9 +61,9 @@ carry_out(edit store, before.plan_to(ring, 3, 3))  // Three copies before, and t
 // The hashes of the keys that each server has, which stand in for its data.
 type Store = Map<Text, Set<u64>>
 
-fn carry_out(edit store: Store, plan: [Work<Text>]) {
-  for work in plan {
-    for fetch in work.fetches {
+fn carry_out(edit store: Store, plan: Plan<Text>) {
+  for work in plan.fetches {
+    for fetch in work.ranges {
       // With no sources, no server had this range. A real store would try each source in turn.
       source = fetch.sources.first() else continue
       fetched = store[source].filter(hash => fetch.covers(hash))
@@ -72,17 +72,18 @@ fn carry_out(edit store: Store, plan: [Work<Text>]) {
   }
 
   // Only now that every fetch has finished is it safe to drop anything.
-  for work in plan {
-    store[work.node].retain(hash => not work.drops.any(range => range.covers(hash)))
+  for work in plan.drops {
+    store[work.node].retain(hash => not work.ranges.any(range => range.covers(hash)))
   }
 }
 ```
 
 demo/join.stet is the whole program.
 
-**A drop is safe only once the fetches have finished,** on every node. The node that drops a range
-may be another's only live source for it, so don't do each node's fetches and drops in turn. And if
-the new ring is empty or the new count is 0, the plan drops every copy and fetches none.
+**A plan has two stages: its `fetches`, and then its `drops`.** The nodes of one stage can work at
+the same time, but every fetch has to finish before any drop starts, since the node that drops a
+range may be another's only live source for it. If the new ring is empty or the new count is 0, the
+plan drops every copy and fetches none.
 
 ## Calls
 | Call | What it does |
@@ -99,7 +100,7 @@ the new ring is empty or the new count is 0, the plan drops every copy and fetch
 | `moves_to(other)` | The ranges whose owner is different on the other ring. It fails with `DifferentKeyHash` unless both rings were given the same `hash_key`, with the same stored arguments. |
 | `held_by(node, count)` | The ranges whose replica list has the node. There are none if it isn't on the ring. |
 | `changes_to(other, count, other_count)` | The ranges whose replica list is different on the other ring, if only in order. Each ring has its own count. It fails as `moves_to` does. |
-| `plan_to(other, count, other_count)` | The `Work` of each node that has some, in ascending order of node. It fails as `moves_to` does. |
+| `plan_to(other, count, other_count)` | A `Plan` of what each node fetches, and then of what each drops. It fails as `moves_to` does. |
 
 - **Nodes** can be of any ordered type that holds no float, such as Text, Int or a record that says
   `is Ordered`. When points collide, the least node comes first.
@@ -117,11 +118,13 @@ the new ring is empty or the new count is 0, the plan drops every copy and fetch
 - **The other ranges** also have `first`, `last` and `covers(hash)`. They include both ends, never
   wrap and ascend without overlapping, and those that touch are joined unless their lists differ. A
   `HashRange` has nothing more. A `ReplicaChange` has the old and new lists, `from` and `to`.
-- **A node's `Work`** has its `node`, its `fetches` and its `drops`. It fetches a range where it's in
-  the new list and not the old, and drops one where it's in the old list and not the new, so a change
-  of order alone makes no work. A `Fetch` has `sources`, which are all the nodes of the old list, and
-  so may be empty. Those that have left the ring come last, since they may be dead, and each group
-  keeps its old order.
+- **A `Plan`** has two lists of `Work`, each in ascending order of node: `fetches` for the nodes
+  that fetch, and `drops` for those that drop. A node that does both is in both. A `Work` has its
+  `node` and its `ranges`, which are `Fetch`es in the first stage and `HashRange`s in the second.
+  A node fetches a range where it's in the new list and not the old, and drops one where it's in the
+  old list and not the new, so a change of order alone makes no work. A `Fetch` has `sources`, which
+  are all the nodes of the old list, and so may be empty. Those that have left the ring come last,
+  since they may be dead, and each group keeps its old order.
 - **Shares are approximate.** A node with p points is typically off by about 1/√p of its share,
   which is 8% at 160 points.
 - **Keep weights small,** such as 1, 2 and 4, since each point takes 16 bytes, and a change needs
@@ -184,10 +187,11 @@ and a port, or records that hold a list and an array.
 **Comparing two rings**
 - `moves_to` covers exactly the hashes whose owner differs, and names both owners.
 - `changes_to` covers exactly the hashes whose replica list differs, and names both lists.
-- `plan_to` lists just the nodes that have work, in order, each with exactly the fetches, sources
-  and drops that are described under Calls. A node that starts with the ranges that it holds on the
-  old ring, and follows the plan, ends with those that it holds on the new one. It never fetches a
-  range that it has, or from a node that didn't hold it.
+- Each stage of a plan lists just the nodes that have work in it, in order, with exactly the fetches
+  and sources, or the drops, that are described under Calls. If each node starts with the ranges
+  that it holds on the old ring, and the stages are carried out in order, every source still has the
+  range when it's fetched, and each node ends with those that it holds on the new ring. No node
+  fetches a range that it has.
 - With the same count, hash functions and density, when one node joins or gains weight, no other
   fetches anything. When one leaves or loses weight, no other drops anything.
 - A comparison is refused just when the rings' `hash_key` functions aren't `==`.

@@ -1,4 +1,4 @@
-// Turns the changes in replica lists into work for each node.
+// Turns the changes in replica lists into a plan of what each node fetches, and then drops.
 
 part of hashring
 
@@ -8,34 +8,47 @@ pub data Fetch<Node> { first: u64, last: u64, sources: List<Node> }
 
 pub fn Fetch.covers(self, hash: u64) -> Bool { @first <= hash <= @last }
 
-// What one node must fetch, and what it may drop. Each list is in ascending order, and its ranges
-// don't overlap. Fetches touch only if their sources differ, and drops never do.
-pub data Work<Node> { node: Node, fetches: List<Fetch<Node>> = [], drops: List<HashRange> = [] }
+// One node's part in a stage of a plan. It has at least one range, and they're in ascending order
+// and don't overlap. Fetches touch only if their sources differ, and drops never do.
+pub data Work<Node, Range> { node: Node, ranges: List<Range> = [] }
 
-// Returns the work that takes a store from `count` replicas on this ring to `other_count` on the
-// other. It lists just the nodes that have some, in ascending order.
-//
-// Careful: a drop is safe only once every node's fetches have finished, since the node that drops a
-// range may be another's only live source for it.
-pub fn Ring.plan_to(
-  self,
-  other: Ring<Node, K>,
-  count: Count,
-  other_count: Count,
-) -> List<Work<Node>> fails DifferentKeyHash {
+// Two stages, each of which lists just the nodes that have work in it, in ascending order. Finish
+// every fetch before you start on the drops, since a node that drops a range may be another's only
+// live source for it.
+pub data Plan<Node> {
+  fetches: List<Work<Node, Fetch<Node>>> = [],
+  drops: List<Work<Node, HashRange>> = [],
+}
+
+// A stage that's still being worked out.
+type Draft<Node: Key + Copy + Owned, Range> = Map<Node, Work<Node, Range>>
+
+// Returns the plan that takes a store from `count` replicas on this ring to `other_count` on the
+// other.
+pub fn Ring.plan_to(self, other: Ring<Node, K>, count: Count, other_count: Count) -> Plan<Node>
+    fails DifferentKeyHash {
   claim fails == (@hash_key != other.hash_key)
   claim if succeeds {
-    every j in 0..result.size {
-      is_tidy_work(result[j]) and every i in 0..j { result[i].node < result[j].node }
+    is_stage(result.fetches) and every work in result.fetches { are_tidy_fetches(work.ranges) }
+  }
+
+  claim if succeeds {
+    is_stage(result.drops) and every work in result.drops { are_apart(work.ranges) }
+  }
+
+  claim if succeeds {
+    every hash: u64 {
+      (from, to) = (@replica_list(hash, count), other.replica_list(hash, other_count))
+      (every work in result.fetches { other.are_fetches_at(work, hash, from, to) })
+        and every node in to { from.has(node) or has_work(result.fetches, node) }
     }
   }
 
   claim if succeeds {
     every hash: u64 {
       (from, to) = (@replica_list(hash, count), other.replica_list(hash, other_count))
-      (every work in result { other.is_work_at(work, hash, from, to) }) and every node: Node {
-        from.has(node) == to.has(node) or any work in result { work.node == node }
-      }
+      (every work in result.drops { are_drops_at(work, hash, from, to) })
+        and every node in from { to.has(node) or has_work(result.drops, node) }
     }
   }
 
@@ -44,89 +57,106 @@ pub fn Ring.plan_to(
   claim sweep.put_first.calls.size <= @points.size + other.points.size
 
   changes = @changes_to(other, count, other_count)
-  var by_node = Map<Node, Work<Node>>()
+  var fetches = Draft<Node, Fetch<Node>>(), drops = Draft<Node, HashRange>()
   for at, change in changes {
-    invariant is_keyed(by_node)
+    invariant is_keyed(fetches) and is_keyed(drops)
     invariant every node: Node {
-      is_work_below(self, other, count, other_count, work_of(by_node, node), end_of(changes, at))
+      is_work_below(
+        self,
+        other,
+        count,
+        other_count,
+        share_of(fetches, drops, node),
+        end_of(changes, at),
+      )
     }
 
-    spec earlier = by_node
-    other.add_fetches(edit by_node, change)
-    add_drops(edit by_node, change)
+    spec earlier_fetches = fetches
+    spec earlier_drops = drops
+    other.add_fetches(edit fetches, change)
+    add_drops(edit drops, change)
     prove change.from == @replica_list(change.first, count) and are_distinct(change.from)
     prove change.to == other.replica_list(change.first, other_count) and are_distinct(change.to)
     proof no_change_between(changes, at)
     prove every node: Node {
-      is_work_below(self, other, count, other_count, work_of(by_node, node), change.last + 1)
+      is_work_below(
+        self,
+        other,
+        count,
+        other_count,
+        share_of(fetches, drops, node),
+        change.last + 1,
+      )
     } by {
-      (was, now) = (work_of(earlier, node), work_of(by_node, node))
+      (was, now) = (share_of(earlier_fetches, earlier_drops, node), share_of(fetches, drops, node))
       one_more_change(self, other, count, other_count, change, end_of(changes, at), was, now)
     }
   }
 
   proof no_change_between(changes, changes.size)
   prove every node: Node {
-    is_whole_work(self, other, count, other_count, work_of(by_node, node))
+    is_whole_work(self, other, count, other_count, share_of(fetches, drops, node))
   } by {
     end = end_of(changes, changes.size)
-    no_more_changes(self, other, count, other_count, end, work_of(by_node, node))
+    no_more_changes(self, other, count, other_count, end, share_of(fetches, drops, node))
   }
 
-  in_node_order(by_node)
+  prove every hash: u64 {
+    (from, to) = (@replica_list(hash, count), other.replica_list(hash, other_count))
+    (every node in to { from.has(node) or fetches.has(node) })
+      and every node in from { to.has(node) or drops.has(node) }
+  }
+
+  Plan { fetches: in_node_order(fetches), drops: in_node_order(drops) }
 }
 
 // Has each node that's new to the change's list fetch its range. This is the new ring.
-fn Ring.add_fetches(self, edit by_node: Map<Node, Work<Node>>, change: ReplicaChange<Node>) {
-  claim @adds_fetches(old by_node, by_node, change, change.to)
+fn Ring.add_fetches(self, edit fetches: Draft<Node, Fetch<Node>>, change: ReplicaChange<Node>) {
+  claim @adds_fetches(old fetches, fetches, change, change.to)
 
   for at, node in change.to {
-    invariant @adds_fetches(old by_node, by_node, change, change.to[..at])
+    invariant @adds_fetches(old fetches, fetches, change, change.to[..at])
 
     if change.from.has(node) { continue }
-    edit work = by_node.get_or_insert_by(node, () => Work { node })
+    edit work = fetches.get_or_insert_by(node, () => Work { node })
     sources = @members_first(change.from)
-    add_fetch(edit work.fetches, Fetch { first: change.first, last: change.last, sources })
+    add_fetch(edit work.ranges, Fetch { first: change.first, last: change.last, sources })
   }
 }
 
 // Has each node that's gone from the change's list drop its range.
 fn add_drops<Node: Key + Copy + Owned>(
-  edit by_node: Map<Node, Work<Node>>,
+  edit drops: Draft<Node, HashRange>,
   change: ReplicaChange<Node>,
 ) {
-  claim adds_drops(old by_node, by_node, change, change.from)
+  claim adds_drops(old drops, drops, change, change.from)
 
   for at, node in change.from {
-    invariant adds_drops(old by_node, by_node, change, change.from[..at])
+    invariant adds_drops(old drops, drops, change, change.from[..at])
 
     if change.to.has(node) { continue }
-    edit work = by_node.get_or_insert_by(node, () => Work { node })
-    add_drop(edit work.drops, HashRange { first: change.first, last: change.last })
+    edit work = drops.get_or_insert_by(node, () => Work { node })
+    add_drop(edit work.ranges, HashRange { first: change.first, last: change.last })
   }
 }
 
-fn in_node_order<Node: Ordered + Key + Copy + Owned>(
-  by_node: Map<Node, Work<Node>>,
-) -> List<Work<Node>> {
-  claim if is_keyed(by_node) {
-    every j in 0..result.size {
-      by_node.has(result[j].node)
-        and identical(result[j], work_of(by_node, result[j].node))
-        and every i in 0..j { result[i].node < result[j].node }
+fn in_node_order<Node: Ordered + Key + Copy + Owned, Range: Copy + Owned>(
+  draft: Draft<Node, Range>,
+) -> List<Work<Node, Range>> {
+  claim if is_keyed(draft) {
+    is_stage(result) and every work in result { identical(work, work_of(draft, work.node)) }
+  }
+
+  claim if is_keyed(draft) {
+    every node: Node {
+      if draft.has(node) { has_work(result, node) }
     }
   }
 
-  claim if is_keyed(by_node) {
-    every node, _ in by_node {
-      any work in result { work.node == node }
-    }
-  }
-
-  var plan = by_node.values()
-  prove is_strict_weak_order(plan, (a, b) => a.node < b.node)
-  plan.sort_with((a, b) => a.node < b.node)
-  plan
+  var stage = draft.values()
+  prove is_strict_weak_order(stage, (a, b) => a.node < b.node)
+  stage.sort_with((a, b) => a.node < b.node)
+  stage
 }
 
 // Returns the nodes that are on this ring and then the rest, each in the order that they had.

@@ -216,12 +216,12 @@ pub proof fn plan_reaches_new_ring<Node: Ordered + Key + Copy + Owned, K>(
       and before.held_by(node, count) returns held
       and after.held_by(node, new_count) returns due {
     had = held.any(range => range.covers(hash))
-    fetched = any work in plan {
-      work.node == node and work.fetches.any(each => each.covers(hash))
+    fetched = any work in plan.fetches {
+      work.node == node and work.ranges.any(each => each.covers(hash))
     }
 
-    dropped = any work in plan {
-      work.node == node and work.drops.any(each => each.covers(hash))
+    dropped = any work in plan.drops {
+      work.node == node and work.ranges.any(each => each.covers(hash))
     }
 
     ((had or fetched) and not dropped) == due.any(range => range.covers(hash))
@@ -231,6 +231,7 @@ pub proof fn plan_reaches_new_ring<Node: Ordered + Key + Copy + Owned, K>(
 }
 
 // A fetch names just the nodes that held its range, and none that has left before one that hasn't.
+// They all still have it, since the first stage can't drop anything.
 pub proof fn sources_held_the_range<Node: Ordered + Key + Copy + Owned, K>(
   before: Ring<Node, K>,
   after: Ring<Node, K>,
@@ -241,8 +242,8 @@ pub proof fn sources_held_the_range<Node: Ordered + Key + Copy + Owned, K>(
 ) {
   claim if before.plan_to(after, count, new_count) returns plan
       and before.held_by(node, count) returns held {
-    every work in plan {
-      every fetch in work.fetches {
+    every work in plan.fetches {
+      every fetch in work.ranges {
         if fetch.covers(hash) {
           fetch.sources.has(node) == held.any(range => range.covers(hash))
             and every at in 1..fetch.sources.size {
@@ -264,28 +265,28 @@ pub proof fn no_needless_work<Node: Ordered + Key + Copy + Owned, K>(
 ) {
   require differs_only_in(before, after, node)
   claim if before.plan_to(after, count, count) returns plan {
-    every work in plan {
-      if work.node != node {
-        (after.weight(node) < before.weight(node) or work.fetches.is_empty())
-          and (after.weight(node) > before.weight(node) or work.drops.is_empty())
+    (every work in plan.fetches {
+      work.node == node or after.weight(node) < before.weight(node)
+    })
+      and every work in plan.drops {
+        work.node == node or after.weight(node) > before.weight(node)
       }
-    }
   }
 
   if before.plan_to(after, count, count) returns plan {
-    prove every work in plan {
-      if work.node != node and after.weight(node) >= before.weight(node) { work.fetches.is_empty() }
+    prove every work in plan.fetches {
+      if after.weight(node) >= before.weight(node) { work.node == node }
     } by {
-      if work.fetches.first() is some(fetch) {
-        joins_no_list(before, after, work.node, fetch.first, count)
+      if work.node != node {
+        joins_no_list(before, after, work.node, work.ranges[0].first, count)
       }
     }
 
-    prove every work in plan {
-      if work.node != node and after.weight(node) <= before.weight(node) { work.drops.is_empty() }
+    prove every work in plan.drops {
+      if after.weight(node) <= before.weight(node) { work.node == node }
     } by {
-      if work.drops.first() is some(range) {
-        joins_no_list(after, before, work.node, range.first, count)
+      if work.node != node {
+        joins_no_list(after, before, work.node, work.ranges[0].first, count)
       }
     }
   }
@@ -366,8 +367,8 @@ pub fn make_every_call<Node: Ordered + Key + Copy + Owned, K>(
     false
   }
 
-  _ = ring.plan_to(other, count, other_count)
-      .any(work => work.fetches.any(fetch => fetch.covers(hash))) catch _ {
+  _ = ring.plan_to(other, count, other_count).fetches
+      .any(work => work.ranges.any(fetch => fetch.covers(hash))) catch _ {
     false
   }
 

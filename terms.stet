@@ -222,16 +222,36 @@ pub spec fn Ring.sources_for(self, old_list: [Node]) -> [Node] {
   old_list.filter(node => @weight(node) > 0) + old_list.filter(node => @weight(node) == 0)
 }
 
-// Whether the work is right for a hash whose replica list goes from one of these to the other.
-pub spec fn Ring.is_work_at(self, work: Work<Node>, hash: u64, from: [Node], to: [Node]) -> Bool {
-  has_fetch(work.fetches, hash) == (to.has(work.node) and not from.has(work.node))
-    and has_hash(work.drops, hash) == (from.has(work.node) and not to.has(work.node))
-    and fetches_from(work.fetches, hash, @sources_for(from))
+// Whether a node's fetches are right for a hash whose replica list goes from one of these to the
+// other, if this is the new ring.
+pub spec fn Ring.are_fetches_at(
+  self,
+  work: Work<Node, Fetch<Node>>,
+  hash: u64,
+  from: [Node],
+  to: [Node],
+) -> Bool {
+  has_fetch(work.ranges, hash) == (to.has(work.node) and not from.has(work.node))
+    and fetches_from(work.ranges, hash, @sources_for(from))
 }
 
-// Whether a node has something to do, and its ranges are in order and joined.
-pub spec fn is_tidy_work<Node: Equal>(work: Work<Node>) -> Bool {
-  work.fetches.size + work.drops.size > 0
-    and are_tidy_fetches(work.fetches)
-    and are_apart(work.drops)
+// The same, for its drops.
+pub spec fn are_drops_at<Node: Equal>(
+  work: Work<Node, HashRange>,
+  hash: u64,
+  from: [Node],
+  to: [Node],
+) -> Bool {
+  has_hash(work.ranges, hash) == (from.has(work.node) and not to.has(work.node))
+}
+
+// Whether the nodes are in ascending order, and each has something to do.
+pub spec fn is_stage<Node: Ordered, Range>(stage: [Work<Node, Range>]) -> Bool {
+  every j in 0..stage.size {
+    stage[j].ranges.size > 0 and every i in 0..j { stage[i].node < stage[j].node }
+  }
+}
+
+pub spec fn has_work<Node: Equal, Range>(stage: [Work<Node, Range>], node: Node) -> Bool {
+  any work in stage { work.node == node }
 }

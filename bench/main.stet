@@ -44,7 +44,7 @@ fn main() {
     time("moves_to", 1, () => before.moves_to(ring).size)
     time("held_by", 1, () => ring.held_by("newcomer", 3).size)
     time("changes_to", 1, () => before.changes_to(ring, 3, 3).size)
-    time("plan_to", 1, () => before.plan_to(ring, 3, 3).size)
+    time("plan_to", 1, () => before.plan_to(ring, 3, 3).drops.size)
     time("remove", 1, () => Int(ring.remove("newcomer")))
   }
 }

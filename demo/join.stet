@@ -1,6 +1,6 @@
 // Carries out a join by the plan, in a store that keeps three copies of each key. README.md shows
 // `carry_out`.
-import hashring { Ring, Work }
+import hashring { Plan, Ring }
 import xxh
 
 const copies = 3
@@ -11,9 +11,9 @@ type Store = Map<Text, Set<u64>>
 fn hash_key(key: Str) -> u64 { xxh.xxh64(key) }
 fn hash_point(server: Str, number: u32) -> u64 { xxh.xxh64(server, seed: number) }
 
-fn carry_out(edit store: Store, plan: [Work<Text>]) {
-  for work in plan {
-    for fetch in work.fetches {
+fn carry_out(edit store: Store, plan: Plan<Text>) {
+  for work in plan.fetches {
+    for fetch in work.ranges {
       // With no sources, no server had this range. A real store would try each source in turn.
       source = fetch.sources.first() else continue
       fetched = store[source].filter(hash => fetch.covers(hash))
@@ -22,8 +22,8 @@ fn carry_out(edit store: Store, plan: [Work<Text>]) {
   }
 
   // Only now that every fetch has finished is it safe to drop anything.
-  for work in plan {
-    store[work.node].retain(hash => not work.drops.any(range => range.covers(hash)))
+  for work in plan.drops {
+    store[work.node].retain(hash => not work.ranges.any(range => range.covers(hash)))
   }
 }
 

@@ -2,18 +2,27 @@
 
 part of hashring
 
-spec fn work_of<Node: Key + Copy + Owned>(
-  by_node: Map<Node, Work<Node>>,
+spec fn work_of<Node: Key + Copy + Owned, Range: Copy + Owned>(
+  draft: Draft<Node, Range>,
   node: Node,
-) -> Work<Node> {
-  by_node.get(node) else Work { node }
+) -> Work<Node, Range> {
+  draft.get(node) else Work { node }
+}
+
+// One node's work in both stages.
+data Share<Node> { node: Node, fetches: List<Fetch<Node>>, drops: List<HashRange> }
+
+spec fn share_of<Node: Key + Copy + Owned>(
+  fetches: Draft<Node, Fetch<Node>>,
+  drops: Draft<Node, HashRange>,
+  node: Node,
+) -> Share<Node> {
+  Share { node, fetches: work_of(fetches, node).ranges, drops: work_of(drops, node).ranges }
 }
 
 // Whether each entry is its own node's work, and has something to do.
-spec fn is_keyed<Node: Key + Copy + Owned>(by_node: Map<Node, Work<Node>>) -> Bool {
-  every node, work in by_node {
-    work.node == node and work.fetches.size + work.drops.size > 0
-  }
+spec fn is_keyed<Node: Key + Copy + Owned, Range: Copy + Owned>(draft: Draft<Node, Range>) -> Bool {
+  every node, work in draft { work.node == node and work.ranges.size > 0 }
 }
 
 // Whether `now` is `was` with one more fetch, given that it's above all the others.
@@ -61,40 +70,38 @@ spec fn adds_range(was: [HashRange], now: [HashRange], first: u64, last: u64) ->
 // happened. This is the new ring.
 spec fn Ring.adds_fetches(
   self,
-  earlier: Map<Node, Work<Node>>,
-  later: Map<Node, Work<Node>>,
+  earlier: Draft<Node, Fetch<Node>>,
+  later: Draft<Node, Fetch<Node>>,
   change: ReplicaChange<Node>,
   done: [Node],
 ) -> Bool {
   if is_keyed(earlier) and are_distinct(change.to) {
     is_keyed(later) and every node: Node {
-      (was, now) = (work_of(earlier, node), work_of(later, node))
-      now.drops == was.drops
-        and if done.has(node) and not change.from.has(node) {
-          adds_fetch(was.fetches, now.fetches, change.first, change.last, @sources_for(change.from))
-        } else {
-          now.fetches == was.fetches
-        }
+      (was, now) = (work_of(earlier, node).ranges, work_of(later, node).ranges)
+      if done.has(node) and not change.from.has(node) {
+        adds_fetch(was, now, change.first, change.last, @sources_for(change.from))
+      } else {
+        now == was
+      }
     }
   }
 }
 
 // The same, for the drops of these nodes of the old list.
 spec fn adds_drops<Node: Key + Copy + Owned>(
-  earlier: Map<Node, Work<Node>>,
-  later: Map<Node, Work<Node>>,
+  earlier: Draft<Node, HashRange>,
+  later: Draft<Node, HashRange>,
   change: ReplicaChange<Node>,
   done: [Node],
 ) -> Bool {
   if is_keyed(earlier) and are_distinct(change.from) {
     is_keyed(later) and every node: Node {
-      (was, now) = (work_of(earlier, node), work_of(later, node))
-      now.fetches == was.fetches
-        and if done.has(node) and not change.to.has(node) {
-          adds_range(was.drops, now.drops, change.first, change.last)
-        } else {
-          now.drops == was.drops
-        }
+      (was, now) = (work_of(earlier, node).ranges, work_of(later, node).ranges)
+      if done.has(node) and not change.to.has(node) {
+        adds_range(was, now, change.first, change.last)
+      } else {
+        now == was
+      }
     }
   }
 }
@@ -104,13 +111,19 @@ spec fn end_of<Node>(changes: [ReplicaChange<Node>], done: Int) -> Int {
   if 0 < done <= changes.size { changes[done - 1].last + 1 } else { 0 }
 }
 
+// Whether both stages are right for a hash whose replica list goes from one of these to the other.
+spec fn Ring.is_work_at(self, work: Share<Node>, hash: u64, from: [Node], to: [Node]) -> Bool {
+  @are_fetches_at(Work { node: work.node, ranges: work.fetches }, hash, from, to)
+    and are_drops_at(Work { node: work.node, ranges: work.drops }, hash, from, to)
+}
+
 // Whether the work is right for the hashes below `end`, and has nothing for the rest.
 spec fn is_work_below<Node: Ordered + Key + Copy + Owned, K>(
   before: Ring<Node, K>,
   after: Ring<Node, K>,
   count: Count,
   new_count: Count,
-  work: Work<Node>,
+  work: Share<Node>,
   end: Int,
 ) -> Bool {
   opaque
@@ -135,7 +148,7 @@ spec fn is_whole_work<Node: Ordered + Key + Copy + Owned, K>(
   after: Ring<Node, K>,
   count: Count,
   new_count: Count,
-  work: Work<Node>,
+  work: Share<Node>,
 ) -> Bool {
   are_tidy_fetches(work.fetches) and are_apart(work.drops) and every hash: u64 {
     after.is_work_at(
@@ -165,8 +178,8 @@ proof fn one_more_change<Node: Ordered + Key + Copy + Owned, K>(
   new_count: Count,
   change: ReplicaChange<Node>,
   end: Int,
-  was: Work<Node>,
-  now: Work<Node>,
+  was: Share<Node>,
+  now: Share<Node>,
 ) {
   require is_work_below(before, after, count, new_count, was, end), now.node == was.node
   require is_true_change(before, after, count, new_count, change), end <= change.first
@@ -197,7 +210,7 @@ proof fn no_more_changes<Node: Ordered + Key + Copy + Owned, K>(
   count: Count,
   new_count: Count,
   end: Int,
-  work: Work<Node>,
+  work: Share<Node>,
 ) {
   require is_work_below(before, after, count, new_count, work, end)
   require every hash: u64 {

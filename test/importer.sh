@@ -53,7 +53,7 @@ fn make_every_call<Node: Ordered + Key + Copy + Owned>(
   held = before.held_by(a, weight).any(range => range.covers(hash))
   changed = before.changes_to(ring, weight, weight).any(change => change.covers(hash))
   plan = ring.plan_to(before, weight, weight)
-  fetched = plan.any(work => work.node == a and work.fetches.any(fetch => fetch.covers(hash)))
+  fetched = plan.fetches.any(work => work.node == a and work.ranges.any(each => each.covers(hash)))
   Console.print("{held} {changed} {fetched}")
 
   up = before.available_replicas(key, weight, [a])

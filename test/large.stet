@@ -40,13 +40,9 @@ fn main() {
 
   // Going from two copies to three changes every list, which makes the largest plan.
   plan = before.plan_to(after, 2, 3)
-  check(plan.size == size + 1, "every node has work")
-  for work in plan {
-    if work.node == "server-7" {
-      check(work.fetches.is_empty(), "the node that leaves fetches nothing")
-      check(work.drops == before.held_by(work.node, 2), "it drops all that it held")
-    } else {
-      check(not work.fetches.is_empty(), "every other node fetches")
-    }
-  }
+  fetchers = plan.fetches.map(work => work.node)
+  check(fetchers == after.members.map(member => member.node), "all but the node that leaves fetch")
+  check(plan.fetches.all(work => not work.ranges.is_empty()), "each of them has a range")
+  leaver = plan.drops.first_where(work => work.node == "server-7") else panic("expected it to drop")
+  check(leaver.ranges == before.held_by(leaver.node, 2), "it drops all that it held")
 }

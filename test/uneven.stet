@@ -32,12 +32,12 @@ fn main() {
   Console.print("{changes.size} lists change and {held.size} ranges move, found in {elapsed}")
   check(elapsed <= time_limit, "the three calls finish within {time_limit}")
 
-  [work] = plan.filter(each => not each.fetches.is_empty()) else panic("expected one node to fetch")
+  [work] = plan.fetches else panic("expected one node to fetch")
   check(work.node == "delta", "only the node that joins fetches")
 
   // Fetches that touch are apart only because their sources differ.
   var fetched = List<HashRange>()
-  for fetch in work.fetches {
+  for fetch in work.ranges {
     if edit fetched.last() is some(latest) and latest.last + 1 == fetch.first {
       latest.last = fetch.last
     } else {

@@ -1,6 +1,6 @@
 // A slow ring that's written from the spec's words, and the small worlds in which it's compared
 // with the real one.
-import hashring { Fetch, HashRange, ReplicaChange, Ring, Work }
+import hashring { Fetch, HashRange, Plan, ReplicaChange, Ring, Work }
 import splitmix
 
 // There are few nodes and weights, so that generated steps often name the same ones.
@@ -174,8 +174,8 @@ pub fn Model.changes_to(
   joined(changed).map(((first, last, (from, to))) => ReplicaChange { first, last, from, to })
 }
 
-pub fn Model.plan_to(self, other: Model, count: Int, other_count: Int) -> List<Work<Int>> {
-  var plan = List<Work<Int>>()
+pub fn Model.plan_to(self, other: Model, count: Int, other_count: Int) -> Plan<Int> {
+  var plan = Plan<Int> {}
   for node in 0..5 {
     var gained = List<(u64, u64, List<Int>)>(), lost = List<(u64, u64, Int)>()
     for (first, last) in pieces([self, other]) {
@@ -189,7 +189,8 @@ pub fn Model.plan_to(self, other: Model, count: Int, other_count: Int) -> List<W
 
     fetches = joined(gained).map(((first, last, sources)) => Fetch { first, last, sources })
     drops = joined(lost).map(((first, last, _)) => HashRange { first, last })
-    if fetches.size + drops.size > 0 { plan.push(Work { node, fetches, drops }) }
+    if not fetches.is_empty() { plan.fetches.push(Work { node, ranges: fetches }) }
+    if not drops.is_empty() { plan.drops.push(Work { node, ranges: drops }) }
   }
 
   plan

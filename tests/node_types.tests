@@ -1,6 +1,6 @@
 // Runs the model's worlds on other types of node and key. Five nodes of each type, in ascending
 // order, stand for the model's five numbers.
-import hashring { Fetch, Member, RepeatedNode, ReplicaChange, Ring, Work }
+import hashring { Fetch, Member, Plan, RepeatedNode, ReplicaChange, Ring, Work }
 import ./model { Layout, Step, model_after, point_hash }
 
 data Server is Ordered { host: Text, port: u16 }
@@ -74,15 +74,18 @@ fn expect_like_model<Node: Ordered + Key + Copy + Owned>(
     ReplicaChange { first, last, from: from.map(at => nodes[at]), to: to.map(at => nodes[at]) }
   })
 
-  expect before.plan_to(after, 2, 3) == old_model.plan_to(new_model, 2, 3).map(work => {
-    fetches = work.fetches.map(fetch => Fetch {
-      first: fetch.first,
-      last: fetch.last,
-      sources: fetch.sources.map(at => nodes[at]),
-    })
-
-    Work { node: nodes[work.node], fetches, drops: work.drops }
-  })
+  plan = old_model.plan_to(new_model, 2, 3)
+  expect before.plan_to(after, 2, 3) == Plan {
+    fetches: plan.fetches.map(work => Work {
+      node: nodes[work.node],
+      ranges: work.ranges.map(fetch => Fetch {
+        first: fetch.first,
+        last: fetch.last,
+        sources: fetch.sources.map(at => nodes[at]),
+      }),
+    }),
+    drops: plan.drops.map(work => Work { node: nodes[work.node], ranges: work.ranges }),
+  }
 }
 
 test "records match the model" (layout: Layout, steps: List<Step>, more_steps: List<Step>) {

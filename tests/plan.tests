@@ -1,4 +1,4 @@
-import hashring { DifferentKeyHash, Fetch, HashRange, Ring, Work }
+import hashring { DifferentKeyHash, Fetch, HashRange, Plan, Ring, Work }
 import ./model {
   Layout, Node, SmallCount, SmallWeight, Step, by_letter, model_after, placed_ring, ring_after,
 }
@@ -12,18 +12,24 @@ fn fetch(first: u64, last: u64, sources: Str) -> Fetch<Text> {
 
 fn range(first: u64, last: u64) -> HashRange { HashRange { first, last } }
 
+fn work<Range: Copy + Owned>(node: Str, ranges: [Range]) -> Work<Text, Range> {
+  Work { node, ranges: copy ranges }
+}
+
 // Carries out the plan in the order given, for a key that starts on these nodes, and expects every
 // source to have the key when it's fetched. Returns the nodes that end with it.
-fn holders_after<N: Key + Copy + Owned>(plan: [Work<N>], key: u64, had: [N]) -> Set<N> {
+fn holders_after<N: Key + Copy + Owned>(plan: Plan<N>, key: u64, had: [N]) -> Set<N> {
   var holders = Set.of(had)
-  for work in plan {
-    for fetched in work.fetches.filter(each => each.covers(key)) {
+  for fetcher in plan.fetches {
+    for fetched in fetcher.ranges.filter(each => each.covers(key)) {
       expect fetched.sources.all(source => holders.has(source))
-      expect holders.add(work.node)
+      expect holders.add(fetcher.node)
       expect Set.of(fetched.sources) == Set.of(had)
     }
+  }
 
-    if work.drops.any(each => each.covers(key)) { expect holders.swap_remove(work.node) }
+  for dropper in plan.drops {
+    if dropper.ranges.any(each => each.covers(key)) { expect holders.swap_remove(dropper.node) }
   }
 
   holders
@@ -31,64 +37,97 @@ fn holders_after<N: Key + Copy + Owned>(plan: [Work<N>], key: u64, had: [N]) -> 
 
 test "a key's only copy survives a join" {
   plan = placed_ring("ABC").plan_to(placed_ring("ABCD"), 1, 1)
+  expect plan == Plan<Text> {
+    fetches: [work("D", [fetch(201, 250, "C")])],
+    drops: [work("C", [range(201, 250)])],
+  }
+
   expect holders_after(plan, 225, ["C"]).keys() == ["D"]
 }
 
+test "a node that fetches and drops is in both stages" {
+  expect placed_ring("ABC").plan_to(placed_ring("ABCCD"), 1, 1) == Plan<Text> {
+    fetches: [work("C", [fetch(101, 150, "B")]), work("D", [fetch(201, 250, "C")])],
+    drops: [work("B", [range(101, 150)]), work("C", [range(201, 250)])],
+  }
+}
+
+test "a node that replaces all the others fetches everything before they drop it" {
+  expect placed_ring("ABC").plan_to(placed_ring("D"), 1, 1) == Plan<Text> {
+    fetches: [
+      work("D", [
+        fetch(0, 100, "A"),
+        fetch(101, 200, "B"),
+        fetch(201, 300, "C"),
+        fetch(301, top, "A"),
+      ]),
+    ],
+    drops: [
+      work("A", [range(0, 100), range(301, top)]),
+      work("B", [range(101, 200)]),
+      work("C", [range(201, 300)]),
+    ],
+  }
+}
+
 test "a node that joins fetches what the others drop" {
-  expect placed_ring("ABC").plan_to(placed_ring("ABCD"), 2, 2) == [
-    Work<Text> { node: "A", drops: [range(201, 250)] },
-    Work<Text> { node: "C", drops: [range(101, 200)] },
-    Work<Text> { node: "D", fetches: [fetch(101, 200, "BC"), fetch(201, 250, "CA")] },
-  ]
+  expect placed_ring("ABC").plan_to(placed_ring("ABCD"), 2, 2) == Plan<Text> {
+    fetches: [work("D", [fetch(101, 200, "BC"), fetch(201, 250, "CA")])],
+    drops: [work("A", [range(201, 250)]), work("C", [range(101, 200)])],
+  }
 }
 
 test "a node that leaves drops all that it held, and is the last source" {
-  expect placed_ring("ABC").plan_to(placed_ring("AC"), 2, 2) == [
-    Work<Text> { node: "A", fetches: [fetch(101, 200, "CB")] },
-    Work<Text> { node: "B", drops: [range(0, 200), range(301, top)] },
-    Work<Text> { node: "C", fetches: [fetch(0, 100, "AB"), fetch(301, top, "AB")] },
-  ]
+  expect placed_ring("ABC").plan_to(placed_ring("AC"), 2, 2) == Plan<Text> {
+    fetches: [
+      work("A", [fetch(101, 200, "CB")]),
+      work("C", [fetch(0, 100, "AB"), fetch(301, top, "AB")]),
+    ],
+    drops: [work("B", [range(0, 200), range(301, top)])],
+  }
 }
 
 test "going from two copies to three drops nothing" {
-  expect placed_ring("ABC").plan_to(placed_ring("ABC"), 2, 3) == [
-    Work<Text> { node: "A", fetches: [fetch(101, 200, "BC")] },
-    Work<Text> { node: "B", fetches: [fetch(201, 300, "CA")] },
-    Work<Text> { node: "C", fetches: [fetch(0, 100, "AB"), fetch(301, top, "AB")] },
-  ]
+  expect placed_ring("ABC").plan_to(placed_ring("ABC"), 2, 3) == Plan<Text> {
+    fetches: [
+      work("A", [fetch(101, 200, "BC")]),
+      work("B", [fetch(201, 300, "CA")]),
+      work("C", [fetch(0, 100, "AB"), fetch(301, top, "AB")]),
+    ],
+  }
 }
 
 test "a change of order alone makes no work" {
-  expect placed_ring("ABC").plan_to(placed_ring("ABCC"), 3, 3).is_empty()
+  expect placed_ring("ABC").plan_to(placed_ring("ABCC"), 3, 3) == Plan<Text> {}
 }
 
 test "a node that loses a collision still fetches" {
-  expect placed_ring("ABC").plan_to(placed_ring("ABCE"), 2, 2) == [
-    Work<Text> { node: "C", drops: [range(101, 200)] },
-    Work<Text> { node: "E", fetches: [fetch(101, 200, "BC")] },
-  ]
+  expect placed_ring("ABC").plan_to(placed_ring("ABCE"), 2, 2) == Plan<Text> {
+    fetches: [work("E", [fetch(101, 200, "BC")])],
+    drops: [work("C", [range(101, 200)])],
+  }
 }
 
 test "the first node has no sources, and the last drops everything" {
   expect placed_ring("").plan_to(placed_ring("A"), 2, 2)
-    == [Work<Text> { node: "A", fetches: [fetch(0, top, "")] }]
+    == Plan<Text> { fetches: [work("A", [fetch(0, top, "")])] }
   expect placed_ring("A").plan_to(placed_ring(""), 2, 2)
-    == [Work<Text> { node: "A", drops: [range(0, top)] }]
+    == Plan<Text> { drops: [work("A", [range(0, top)])] }
 }
 
 // The old lists are [A, B] and [B, A], and B has left.
 test "fetches are joined if their sources match, though their old lists don't" {
-  expect placed_ring("AB").plan_to(placed_ring("AC"), 2, 2) == [
-    Work<Text> { node: "B", drops: [range(0, top)] },
-    Work<Text> { node: "C", fetches: [fetch(0, top, "AB")] },
-  ]
+  expect placed_ring("AB").plan_to(placed_ring("AC"), 2, 2) == Plan<Text> {
+    fetches: [work("C", [fetch(0, top, "AB")])],
+    drops: [work("B", [range(0, top)])],
+  }
 }
 
 fn salted(key: u64, salt: u64) -> u64 { key ^ salt }
 
 test "there's no plan between rings that hash keys differently" {
   ring = Ring<Text, u64>.new(salted(_, 1), by_letter)
-  expect ring.plan_to(Ring<Text, u64>.new(salted(_, 1), by_letter), 2, 2).is_empty()
+  expect ring.plan_to(Ring<Text, u64>.new(salted(_, 1), by_letter), 2, 2) == Plan<Text> {}
   expect ring.plan_to(Ring<Text, u64>.new(salted(_, 2), by_letter), 2, 2) fails DifferentKeyHash {}
   expect ring.plan_to(placed_ring("A"), 2, 2) fails DifferentKeyHash {}
 }
@@ -123,8 +162,7 @@ test "only a node that grows fetches, and only one that shrinks drops" (
 ) {
   before = ring_after(layout, steps)
   after = ring_after(layout, steps + [:set_weight(node, weight)])
-  for work in before.plan_to(after, count, count).filter(each => each.node != node) {
-    if weight >= before.weight(node) { expect work.fetches.is_empty() }
-    if weight <= before.weight(node) { expect work.drops.is_empty() }
-  }
+  plan = before.plan_to(after, count, count)
+  if weight >= before.weight(node) { expect plan.fetches.all(each => each.node == node) }
+  if weight <= before.weight(node) { expect plan.drops.all(each => each.node == node) }
 }
