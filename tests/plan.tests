@@ -115,6 +115,11 @@ test "the first node has no sources, and the last drops everything" {
     == Plan<Text> { drops: [work("A", [range(0, top)])] }
 }
 
+test "a plan that would leave no copy is refused" {
+  (letters, count) = each(("", 2), ("ABC", 0))
+  expect placed_ring("ABC").plan_to(placed_ring(letters), 2, count) fails _
+}
+
 // The old lists are [A, B] and [B, A], and B has left.
 test "fetches are joined if their sources match, though their old lists don't" {
   expect placed_ring("AB").plan_to(placed_ring("AC"), 2, 2) == Plan<Text> {
