@@ -7,8 +7,8 @@
 part proofs/stand_ins, proofs/types
 
 import ./hashring {
-  Count, Density, Member, Move, Ring, Weight, differs_only_in, hashes_alike, hashes_keys_alike,
-  joins_no_list,
+  Count, Density, Member, Move, Plan, Ring, Weight, differs_only_in, hashes_alike,
+  hashes_keys_alike, joins_no_list,
 }
 
 // However two rings differ, a key moves only off a node that shrank or onto one that grew.
@@ -253,6 +253,49 @@ pub proof fn sources_held_the_range<Node: Ordered + Key + Copy + Owned, K>(
       }
     }
   }
+}
+
+// No plan drops the last copy of a key.
+pub proof fn plan_keeps_a_copy<Node: Ordered + Key + Copy + Owned, K>(
+  before: Ring<Node, K>,
+  after: Ring<Node, K>,
+  count: Count,
+  new_count: Count,
+  hash: u64,
+) {
+  claim if before.plan_to(after, count, new_count) returns plan
+      and before.replicas_at(hash, count) returns had {
+    had.is_empty() or any node: Node { ends_with_copy(plan, hash, had, node) }
+  }
+
+  // The new owner is one such node.
+  if before.plan_to(after, count, new_count) returns plan
+      and before.replicas_at(hash, count) returns had
+      and after.replicas_at(hash, new_count) returns due
+      and not had.is_empty() {
+    prove not due.is_empty()
+    prove ends_with_copy(plan, hash, had, due[0])
+  }
+}
+
+// Whether the node had a key or fetches it from one that did, and then doesn't drop it.
+pub spec fn ends_with_copy<Node: Equal>(
+  plan: Plan<Node>,
+  hash: u64,
+  had: [Node],
+  node: Node,
+) -> Bool {
+  fetched = any work in plan.fetches {
+    work.node == node and any fetch in work.ranges {
+      fetch.covers(hash) and any source in had { fetch.sources.has(source) }
+    }
+  }
+
+  dropped = any work in plan.drops {
+    work.node == node and any range in work.ranges { range.covers(hash) }
+  }
+
+  (had.has(node) or fetched) and not dropped
 }
 
 // With the count unchanged, when one node joins or gains weight, no other fetches anything. When

@@ -38,6 +38,7 @@ fn use_every_law<Node: Ordered + Key + Copy + Owned, K>(take inputs: Inputs<Node
     no_needless_work(ring, ring, one.node, count)
     plan_reaches_new_ring(ring, other, count, other_count, one.node, ring.hash_of(key))
     sources_held_the_range(ring, other, count, other_count, one.node, ring.hash_of(key))
+    plan_keeps_a_copy(ring, other, count, other_count, ring.hash_of(key))
     same_weights_same_owner(ring, ring, key)
     same_weights_same_replicas(ring, ring, key, count)
     if hashes_keys_alike(ring, other) {
