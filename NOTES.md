@@ -45,3 +45,6 @@ None.
     isn't on the ring.
 22. That lookup takes a search for each node that I name and one for my key, plus a walk that stops
     as soon as it has enough nodes that are up, or all of them.
+23. No plan that I'm given drops the last copy of a key. A plan is refused if the old replica lists
+    aren't empty and the new ones are, though rule 16's error comes first. The other two comparisons
+    still answer for such rings.

@@ -82,8 +82,10 @@ demo/join.stet is the whole program.
 
 **A plan has two stages: its `fetches`, and then its `drops`.** The nodes of one stage can work at
 the same time, but every fetch has to finish before any drop starts, since the node that drops a
-range may be another's only live source for it. If the new ring is empty or the new count is 0, the
-plan drops every copy and fetches none.
+range may be another's only live source for it.
+
+**No plan drops a key's last copy.** If the old ring keeps any copies, a plan to an empty ring or to
+a count of 0 fails with `NoCopyLeft`.
 
 ## Calls
 | Call | What it does |
@@ -100,7 +102,7 @@ plan drops every copy and fetches none.
 | `moves_to(other)` | The ranges whose owner is different on the other ring. It fails with `DifferentKeyHash` unless both rings were given the same `hash_key`, with the same stored arguments. |
 | `held_by(node, count)` | The ranges whose replica list has the node. There are none if it isn't on the ring. |
 | `changes_to(other, count, other_count)` | The ranges whose replica list is different on the other ring, if only in order. Each ring has its own count. It fails as `moves_to` does. |
-| `plan_to(other, count, other_count)` | A `Plan` of what each node fetches, and then of what each drops. It fails as `moves_to` does. |
+| `plan_to(other, count, other_count)` | A `Plan` of what each node fetches, and then of what each drops. It fails as `moves_to` does, or else with `NoCopyLeft` if the old replica lists have nodes and the new ones don't. |
 
 - **Nodes** can be of any ordered type that holds no float, such as Text, Int or a record that says
   `is Ordered`. When points collide, the least node comes first.
@@ -192,9 +194,13 @@ and a port, or records that hold a list and an array.
   that it holds on the old ring, and the stages are carried out in order, every source still has the
   range when it's fetched, and each node ends with those that it holds on the new ring. No node
   fetches a range that it has.
+- No plan drops the last copy of a key that starts on its replicas. Some node keeps it, or fetches
+  it from one that had it.
 - With the same count, hash functions and density, when one node joins or gains weight, no other
   fetches anything. When one leaves or loses weight, no other drops anything.
-- A comparison is refused just when the rings' `hash_key` functions aren't `==`.
+- A comparison fails with `DifferentKeyHash` just when the rings' `hash_key` functions aren't `==`.
+  The only other refusal is `NoCopyLeft`, which a plan gives just when the old replica lists have
+  nodes and the new ones don't.
 
 Those rules are about hashes. **They hold for your keys only if each key has the same hash on both
 rings.** The refusal doesn't quite guarantee that, since `==` ignores some differences in stored

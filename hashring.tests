@@ -33,4 +33,6 @@ test "each refusal says what was wrong" {
   expect "{TooManyPoints {}}" == "the weights and density ask for more than 4294967295 points"
   expect "{RepeatedNode {}}" == "a node is listed more than once"
   expect "{DifferentKeyHash {}}" == "the two rings don't hash keys with the same function"
+  expect "{NoCopyLeft {}}"
+    == "no copy of any key would be left, since the new ring is empty or the new count is 0"
 }

@@ -20,14 +20,27 @@ pub data Plan<Node> {
   drops: List<Work<Node, HashRange>> = [],
 }
 
+// The old replica lists have nodes and the new ones don't, so a plan would drop every key.
+pub data NoCopyLeft {}
+
+NoCopyLeft is Shown {
+  fn text(self) -> Text {
+    "no copy of any key would be left, since the new ring is empty or the new count is 0"
+  }
+}
+
 // A stage that's still being worked out.
 type Draft<Node: Key + Copy + Owned, Range> = Map<Node, Work<Node, Range>>
 
 // Returns the plan that takes a store from `count` replicas on this ring to `other_count` on the
-// other.
+// other. If both errors apply, it fails with DifferentKeyHash.
 pub fn Ring.plan_to(self, other: Ring<Node, K>, count: Count, other_count: Count) -> Plan<Node>
-    fails DifferentKeyHash {
-  claim fails == (@hash_key != other.hash_key)
+    fails DifferentKeyHash | NoCopyLeft {
+  spec copies = min(count, @members.size)
+  spec other_copies = min(other_count, other.members.size)
+
+  claim fails == (@hash_key != other.hash_key or (copies > 0 and other_copies == 0))
+  claim (fails DifferentKeyHash) == (@hash_key != other.hash_key)
   claim if succeeds {
     is_stage(result.fetches) and every work in result.fetches { are_tidy_fetches(work.ranges) }
   }
@@ -55,6 +68,9 @@ pub fn Ring.plan_to(self, other: Ring<Node, K>, count: Count, other_count: Count
   // On each ring, it walks at most one lap to start with, and then passes each point at most once.
   claim points.meet.calls.size <= @points.size + other.points.size
   claim sweep.put_first.calls.size <= @points.size + other.points.size
+
+  if @hash_key != other.hash_key { fail DifferentKeyHash {} }
+  if @keeps_copies(count) and not other.keeps_copies(other_count) { fail NoCopyLeft {} }
 
   changes = @changes_to(other, count, other_count)
   var fetches = Draft<Node, Fetch<Node>>(), drops = Draft<Node, HashRange>()
@@ -109,6 +125,9 @@ pub fn Ring.plan_to(self, other: Ring<Node, K>, count: Count, other_count: Count
 
   Plan { fetches: in_node_order(fetches), drops: in_node_order(drops) }
 }
+
+// Whether the replica lists have any nodes. Either all of them do, or none does.
+fn Ring.keeps_copies(self, count: Count) -> Bool { count > 0 and not @members.is_empty() }
 
 // Has each node that's new to the change's list fetch its range. This is the new ring.
 fn Ring.add_fetches(self, edit fetches: Draft<Node, Fetch<Node>>, change: ReplicaChange<Node>) {

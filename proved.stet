@@ -7,7 +7,7 @@
 part proofs/stand_ins, proofs/types
 
 import ./hashring {
-  Count, Density, Member, Move, Plan, Ring, Weight, differs_only_in, hashes_alike,
+  Count, Density, Member, Move, Plan, Ring, Weight, differs_only_in, fetches_from, hashes_alike,
   hashes_keys_alike, joins_no_list,
 }
 
@@ -264,8 +264,9 @@ pub proof fn plan_keeps_a_copy<Node: Ordered + Key + Copy + Owned, K>(
   hash: u64,
 ) {
   claim if before.plan_to(after, count, new_count) returns plan
-      and before.replicas_at(hash, count) returns had {
-    had.is_empty() or any node: Node { ends_with_copy(plan, hash, had, node) }
+      and before.replicas_at(hash, count) returns had
+      and after.replicas_at(hash, new_count) returns due {
+    had.is_empty() or any node in due { ends_with_copy(plan, hash, had, node) }
   }
 
   // The new owner is one such node.
@@ -274,6 +275,8 @@ pub proof fn plan_keeps_a_copy<Node: Ordered + Key + Copy + Owned, K>(
       and after.replicas_at(hash, new_count) returns due
       and not had.is_empty() {
     prove not due.is_empty()
+    prove after.sources_for(had).has(had[0])
+    prove every work in plan.fetches { fetches_from(work.ranges, hash, after.sources_for(had)) }
     prove ends_with_copy(plan, hash, had, due[0])
   }
 }

@@ -39,6 +39,20 @@ test "an empty ring and a count of 0 both have empty lists" {
   expect placed_ring("").changes_to(placed_ring("ABC"), 2, 0).is_empty()
 }
 
+test "a change that would leave no copy is still reported" {
+  (before, after) = (placed_ring("ABC"), placed_ring(""))
+  expect before.changes_to(after, 1, 1) == [
+    change(0, 100, "A", ""),
+    change(101, 200, "B", ""),
+    change(201, 300, "C", ""),
+    change(301, top, "A", ""),
+  ]
+
+  expect before.moves_to(after)
+      .map(move => (move.first, move.last, move.from else "", move.to is none))
+    == [(0, 100, "A", true), (101, 200, "B", true), (201, 300, "C", true), (301, top, "A", true)]
+}
+
 fn salted(key: u64, salt: u64) -> u64 { key ^ salt }
 
 test "lists can be compared only if the rings hash keys alike" {

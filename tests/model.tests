@@ -174,7 +174,11 @@ pub fn Model.changes_to(
   joined(changed).map(((first, last, (from, to))) => ReplicaChange { first, last, from, to })
 }
 
-pub fn Model.plan_to(self, other: Model, count: Int, other_count: Int) -> Plan<Int> {
+// Returns none if the plan should be refused, because it would leave a key with no copy.
+pub fn Model.plan_to(self, other: Model, count: Int, other_count: Int) -> Plan<Int>? {
+  changes = @changes_to(other, count, other_count)
+  if changes.any(change => not change.from.is_empty() and change.to.is_empty()) { return none }
+
   var plan = Plan<Int> {}
   for node in 0..5 {
     var gained = List<(u64, u64, List<Int>)>(), lost = List<(u64, u64, Int)>()

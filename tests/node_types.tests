@@ -1,6 +1,6 @@
 // Runs the model's worlds on other types of node and key. Five nodes of each type, in ascending
 // order, stand for the model's five numbers.
-import hashring { Fetch, Member, Plan, RepeatedNode, ReplicaChange, Ring, Work }
+import hashring { Fetch, Member, NoCopyLeft, Plan, RepeatedNode, ReplicaChange, Ring, Work }
 import ./model { Layout, Step, model_after, point_hash }
 
 data Server is Ordered { host: Text, port: u16 }
@@ -74,7 +74,11 @@ fn expect_like_model<Node: Ordered + Key + Copy + Owned>(
     ReplicaChange { first, last, from: from.map(at => nodes[at]), to: to.map(at => nodes[at]) }
   })
 
-  plan = old_model.plan_to(new_model, 2, 3)
+  plan = old_model.plan_to(new_model, 2, 3) else {
+    expect before.plan_to(after, 2, 3) fails NoCopyLeft {}
+    return
+  }
+
   expect before.plan_to(after, 2, 3) == Plan {
     fetches: plan.fetches.map(work => Work {
       node: nodes[work.node],

@@ -1,4 +1,4 @@
-import hashring { DifferentKeyHash, Fetch, HashRange, Plan, Ring, Work }
+import hashring { DifferentKeyHash, Fetch, HashRange, NoCopyLeft, Plan, Ring, Work }
 import ./model {
   Layout, Node, SmallCount, SmallWeight, Step, by_letter, model_after, placed_ring, ring_after,
 }
@@ -108,16 +108,20 @@ test "a node that loses a collision still fetches" {
   }
 }
 
-test "the first node has no sources, and the last drops everything" {
+test "the first node has no sources" {
   expect placed_ring("").plan_to(placed_ring("A"), 2, 2)
     == Plan<Text> { fetches: [work("A", [fetch(0, top, "")])] }
-  expect placed_ring("A").plan_to(placed_ring(""), 2, 2)
-    == Plan<Text> { drops: [work("A", [range(0, top)])] }
 }
 
 test "a plan that would leave no copy is refused" {
-  (letters, count) = each(("", 2), ("ABC", 0))
-  expect placed_ring("ABC").plan_to(placed_ring(letters), 2, count) fails _
+  before = placed_ring(each("A", "ABC"))
+  expect before.plan_to(placed_ring(""), 2, 2) fails NoCopyLeft {}
+  expect before.plan_to(before, 2, 0) fails NoCopyLeft {}
+}
+
+test "a plan isn't refused if there were no copies to start with" {
+  expect placed_ring("").plan_to(placed_ring(""), 2, 2) == Plan<Text> {}
+  expect placed_ring("ABC").plan_to(placed_ring(""), 0, 2) == Plan<Text> {}
 }
 
 // The old lists are [A, B] and [B, A], and B has left.
@@ -135,6 +139,9 @@ test "there's no plan between rings that hash keys differently" {
   expect ring.plan_to(Ring<Text, u64>.new(salted(_, 1), by_letter), 2, 2) == Plan<Text> {}
   expect ring.plan_to(Ring<Text, u64>.new(salted(_, 2), by_letter), 2, 2) fails DifferentKeyHash {}
   expect ring.plan_to(placed_ring("A"), 2, 2) fails DifferentKeyHash {}
+
+  // This would leave no copy either.
+  expect placed_ring("ABC").plan_to(ring, 2, 2) fails DifferentKeyHash {}
 }
 
 test "the plan matches the model's, and leaves each node with what it should hold" (
@@ -149,8 +156,13 @@ test "the plan matches the model's, and leaves each node with what it should hol
   new_model = model_after(other_layout else layout, steps + more_steps)
   (before, after) = (ring_after(layout, steps), ring_after(new_model.layout, steps + more_steps))
   new_count = other_count else count
+  expected = old_model.plan_to(new_model, count, new_count) else {
+    expect before.plan_to(after, count, new_count) fails NoCopyLeft {}
+    return
+  }
+
   plan = before.plan_to(after, count, new_count)
-  expect plan == old_model.plan_to(new_model, count, new_count)
+  expect plan == expected
 
   for key in old_model.probes() + new_model.probes() {
     expect holders_after(plan, key, before.replicas(key, count))
@@ -167,6 +179,11 @@ test "only a node that grows fetches, and only one that shrinks drops" (
 ) {
   before = ring_after(layout, steps)
   after = ring_after(layout, steps + [:set_weight(node, weight)])
+  if count > 0 and not before.members.is_empty() and after.members.is_empty() {
+    expect before.plan_to(after, count, count) fails NoCopyLeft {}
+    return
+  }
+
   plan = before.plan_to(after, count, count)
   if weight >= before.weight(node) { expect plan.fetches.all(each => each.node == node) }
   if weight <= before.weight(node) { expect plan.drops.all(each => each.node == node) }
