@@ -53,32 +53,38 @@ answer has the data. A node is a stand-in if it isn't in `replicas` for the coun
 ```stet
 before = copy ring
 ring.set_weight("elder", 1)
-store["elder"] = Set()
+store["elder"] = Map()
 carry_out(edit store, before.plan_to(ring, 3, 3))  // Three copies before, and three after.
 ```
 
 ```stet
-// The hashes of the keys that each server has, which stand in for its data.
-type Store = Map<Text, Set<u64>>
+// The keys that each server has, by hash. A key's version stands in for its data. It starts at 1,
+// and rises with each write.
+pub type Store = Map<Text, Map<u64, Int>>
 
-fn carry_out(edit store: Store, plan: Plan<Text>) {
+// Gives a server this version of a key, unless it has a newer one.
+pub fn put(edit store: Store, server: Str, hash: u64, version: Int) {
+  if version > (store[server].get(hash) else 0) { store[server][hash] = version }
+}
+
+pub fn carry_out(edit store: Store, plan: Plan<Text>) {
   for work in plan.fetches {
     for fetch in work.ranges {
       // With no sources, no server had this range. A real store would try each source in turn.
       source = fetch.sources.first() else continue
-      fetched = store[source].filter(hash => fetch.covers(hash))
-      store[work.node].add_all(fetched)
+      fetched = store[source].filter((hash, _) => fetch.covers(hash))
+      for hash, version in fetched { put(edit store, work.node, hash, version) }
     }
   }
 
   // Only now that every fetch has finished is it safe to drop anything.
   for work in plan.drops {
-    store[work.node].retain(hash => not work.ranges.any(range => range.covers(hash)))
+    store[work.node].retain((hash, _) => not work.ranges.any(range => range.covers(hash)))
   }
 }
 ```
 
-demo/join.stet is the whole program.
+demo/join.stet is the whole program, with demo/store.stet.
 
 **A plan has two stages: its `fetches`, and then its `drops`.** The nodes of one stage can work at
 the same time, but every fetch has to finish before any drop starts, since the node that drops a
