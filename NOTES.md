@@ -48,3 +48,6 @@ None.
 23. No plan that I'm given drops the last copy of a key. A plan is refused if the old replica lists
     aren't empty and the new ones are, though rule 16's error comes first. The other two comparisons
     still answer for such rings.
+24. A plan assumes that each key is on its replicas. README.md shows how I hand back what was written
+    while a node was down, and clears a key from a stand-in only once it's copied. The package has no
+    call for that.

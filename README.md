@@ -47,6 +47,9 @@ Console.print(ring.available_replicas("user:42", 1, down).first() else "nobody")
 that are up come first and the stand-ins after them, so if every replica is down, no node in the
 answer has the data. A node is a stand-in if it isn't in `replicas` for the count that you store.
 
+**A node that returns lacks what was written while it was down,** until you hand those keys back, as
+"Handing keys back" shows below.
+
 ## Carrying out a join
 `moves_to` only tells you about owners. If you keep several copies of each key, ask for a plan.
 
@@ -64,7 +67,8 @@ pub type Store = Map<Text, Map<u64, Int>>
 
 // Gives a server this version of a key, unless it has a newer one.
 pub fn put(edit store: Store, server: Str, hash: u64, version: Int) {
-  if version > (store[server].get(hash) else 0) { store[server][hash] = version }
+  edit versions = store.get_or_insert(server, Map())
+  if version > (versions.get(hash) else 0) { versions[hash] = version }
 }
 
 pub fn carry_out(edit store: Store, plan: Plan<Text>) {
@@ -92,6 +96,46 @@ range may be another's only live source for it.
 
 **No plan drops a key's last copy.** If the old ring keeps any copies, a plan to an empty ring or to
 a count of 0 fails with `NoCopyLeft`.
+
+## Handing keys back
+**A plan assumes that each key is on its replicas.** That isn't so once you've written while a node
+was down. No plan moves a key back from a stand-in, so the stand-in could leave with the only copy.
+Hand those keys back when the node returns, and always before you carry out a plan. Use the ring
+that they were written by, and not the one that you're changing to.
+
+```stet
+hand_back(edit store, ring, copies, down: [])
+
+before = copy ring
+ring.remove("cedar")
+carry_out(edit store, before.plan_to(ring, copies, copies))
+```
+
+```stet
+// Copies each key to its replicas, and clears it from a stand-in once they all have it. `down` is
+// the servers that still aren't back.
+pub fn hand_back<K>(edit store: Store, ring: Ring<Text, K>, copies: Int, down: [Text]) {
+  require copies >= 1
+
+  for server in store.keys().filter(each => not down.has(each)) {
+    for hash, version in copy store[server] {
+      reached = ring.replicas_at(hash, copies).filter(replica => not down.has(replica))
+      for replica in reached { put(edit store, replica, hash, version) }
+
+      // In a real store, a copy that failed would have to leave the key here too.
+      if reached.size == copies and not reached.has(server) { _ = store[server].swap_remove(hash) }
+    }
+  }
+}
+```
+
+demo/outage.stet is the whole program, with demo/store.stet.
+
+- **Clear a key from a stand-in only once it's copied,** to every replica. If one is still down, the
+  key stays where it is, so hand back again when that node returns.
+- **Go through every server,** since a write has no stand-in when too few nodes are up.
+- **Keep the newer version,** since the node that returns may have an old one. If you delete a key
+  while a node is down, write that as a new version too, or the key will come back.
 
 ## Calls
 | Call | What it does |
@@ -237,10 +281,12 @@ so they don't prove how long a call takes.
 - **Importing it.** test/importer.sh proves a separate program under `must not panic`, with texts,
   records, arrays and lists as nodes. Your program's proof is made afresh for your own types, and
   nothing guarantees that the prover finds it for every type.
+- **The store in the examples.** `hand_back` and `carry_out` are run through drawn outages, writes
+  and plans, after which each key's latest version has to be on just its replicas.
 - That shares follow weights and improve with density, that no point is stored twice, that the
   changes for one replica are the same ranges as the moves, that the available replicas are what the
   ring would give with the down nodes removed, and the wording of the errors.
 
 Nothing checks that your store finishes its fetches before it drops, that it copies data to a
-stand-in, that your hash functions spread their results well, or that a key's hash depends only on
-what `==` can see of its stored arguments.
+stand-in and hands it back, that your hash functions spread their results well, or that a key's hash
+depends only on what `==` can see of its stored arguments.

@@ -4,7 +4,8 @@ part of hashring
 
 // Returns the key's replicas that aren't down, followed by a stand-in for each one that is. The
 // stand-ins are the next nodes around the ring that are up, and the list is shorter if there are
-// too few. A stand-in doesn't have the key's data until you copy it there.
+// too few. A stand-in doesn't have the key's data until you copy it there, and a node that returns
+// lacks what was written while it was down, until you hand that back.
 //
 // `down` may be in any order, repeat a node, or name one that isn't on the ring.
 pub fn Ring.available_replicas(self, key: K, count: Count, down: [Node]) -> List<Node> {

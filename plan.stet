@@ -34,6 +34,9 @@ type Draft<Node: Key + Copy + Owned, Range> = Map<Node, Work<Node, Range>>
 
 // Returns the plan that takes a store from `count` replicas on this ring to `other_count` on the
 // other. If both errors apply, it fails with DifferentKeyHash.
+//
+// The plan assumes that each key is on its replicas. If you wrote while a node was down, hand those
+// keys back first, as README.md shows.
 pub fn Ring.plan_to(self, other: Ring<Node, K>, count: Count, other_count: Count) -> Plan<Node>
     fails DifferentKeyHash | NoCopyLeft {
   spec copies = min(count, @members.size)

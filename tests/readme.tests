@@ -13,5 +13,5 @@ fn example_with(words: Str) -> Text {
 }
 
 test "README.md shows the demos' store as it is" {
-  expect store_source.contains(example_with(each("type Store", "fn carry_out")))
+  expect store_source.contains(example_with(each("type Store", "fn carry_out", "fn hand_back")))
 }
