@@ -2,7 +2,9 @@
 import hashring { Member, Ring }
 import xxh
 
+fn hash_key(key: Str) -> u64 { xxh.xxh64(key) }
 fn hash_point(server: Str, number: u32) -> u64 { xxh.xxh64(server, seed: number) }
+
 fn hash_key_32(key: Str) -> u64 { xxh.xxh32(key) }
 
 fn with_ten_nodes(take empty: Ring<Text, Str>) -> Ring<Text, Str> {
@@ -15,6 +17,10 @@ fn with_ten_nodes(take empty: Ring<Text, Str>) -> Ring<Text, Str> {
 fn shares(ring: Ring<Text, Str>) -> List<Int> {
   keys = List.filled_by(1_000, n => "user:{n}")
   ring.members.map(member => keys.count(key => ring.owner(key) == member.node)).sorted()
+}
+
+test "the first example's hashes give every node a share" {
+  expect shares(with_ten_nodes(Ring<Text, Str>.new(hash_key, hash_point)))[0] >= 50
 }
 
 test "a 32-bit key hash gives every node a share" {
