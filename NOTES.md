@@ -51,3 +51,6 @@ None.
 24. A plan assumes that each key is on its replicas. README.md shows how I hand back what was written
     while a node was down, and clears a key from a stand-in only once it's copied. The package has no
     call for that.
+25. The ring never guesses at a hash function's range. Beside its first example, README.md says that
+    both hashes must cover the same range, what happens if they don't, and what to do if my key hash
+    has 32 bits.

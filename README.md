@@ -30,6 +30,19 @@ fn main() {
 }
 ```
 
+**Both hashes must cover the same range.** Here each covers all 64 bits. If they don't, a few nodes
+get nearly all the keys, and there's no error, since the ring can't tell a function's range. With a
+32-bit key hash and the point hash above, every key comes before the first point, so one node owns
+them all. If your key hash has 32 bits, cut the point hash to 32 bits too:
+
+```stet
+fn hash_key_32(key: Str) -> u64 { xxh.xxh32(key) }
+fn hash_point_32(server: Str, number: u32) -> u64 { xxh.xxh64(server, seed: number) >> 32 }
+```
+
+That changes the owners of keys that you've already stored. The key hash stays the same, so you can
+move them by a plan from the old ring to the new one.
+
 demo/main.stet is a longer example, which counts the entries that move when a server joins.
 
 ## When a node is down
@@ -157,7 +170,7 @@ demo/outage.stet is the whole program, with demo/store.stet.
 - **Nodes** can be of any ordered type that holds no float, such as Text, Int or a record that says
   `is Ordered`. When points collide, the least node comes first.
 - **Hash functions** are named functions, and may store arguments, as in `keyed_hash(_, secret)`.
-  Both should spread their results over the same range. Programs that have to agree on owners need
+  Both must spread their results over the same range. Programs that have to agree on owners need
   the same functions and density, but rings that differ in density or `hash_point` can be compared.
   `moves_to`, `changes_to` and `plan_to` compare the key hashes' stored arguments with `==`, so
   a key's hash mustn't depend on what `==` ignores, which includes the order of a stored Map or Set
@@ -283,10 +296,11 @@ so they don't prove how long a call takes.
   nothing guarantees that the prover finds it for every type.
 - **The store in the examples.** `hand_back` and `carry_out` are run through drawn outages, writes
   and plans, after which each key's latest version has to be on just its replicas.
+- **The hashes in the examples.** With either pair, each of ten nodes owns at least 50 of 1,000 keys.
 - That shares follow weights and improve with density, that no point is stored twice, that the
   changes for one replica are the same ranges as the moves, that the available replicas are what the
   ring would give with the down nodes removed, and the wording of the errors.
 
 Nothing checks that your store finishes its fetches before it drops, that it copies data to a
-stand-in and hands it back, that your hash functions spread their results well, or that a key's hash
-depends only on what `==` can see of its stored arguments.
+stand-in and hands it back, that your hash functions spread their results well and over the same
+range, or that a key's hash depends only on what `==` can see of its stored arguments.

@@ -79,7 +79,8 @@ pub type Ring<Node: Ordered + Key + Copy + Owned, K> {
   claim has_all_due(@points, @members, @density)
 
 // Returns an empty ring. hash_point is given a node and the number of one of its points, from 0.
-// Both functions should spread their results evenly over the same range, such as all of u64.
+// Both functions must spread their results evenly over the same range, such as all of u64, or one
+// node may get every key, with no error. If hash_key has 32 bits, cut hash_point to 32 bits too.
 pub fn Ring.new(
   take hash_key: fn(K) -> u64,
   take hash_point: fn(Node, u32) -> u64,
