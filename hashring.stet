@@ -108,6 +108,8 @@ pub fn Ring.set_weight(edit self, take node: Node, weight: Weight) fails TooMany
   claim fails == (total * @density > max_points)
   claim if succeeds { @weight(old node) == weight } else { identical(self, old self) }
   claim differs_only_in(old self, self, old node)
+  claim if weight == (old self).weight(old node) { identical(self, old self) }
+  claim before Ring<Node, K>.points_for(_, _) { weight != (old self).weight(old node) }
   claim before Ring<Node, K>.hash_new_point(_, hashed, number) {
     not (old self).has_point(hashed, number)
   }
@@ -121,6 +123,7 @@ pub fn Ring.set_weight(edit self, take node: Node, weight: Weight) fails TooMany
 pub fn Ring.remove(edit self, node: Node) -> ignorable Bool {
   claim result == ((old self).weight(node) > 0)
   claim @weight(node) == 0 and differs_only_in(old self, self, node)
+  claim before Ring<Node, K>.points_for(_, _) { (old self).weight(node) > 0 }
   claim before Ring<Node, K>.hash_new_point(_, hashed, number) {
     not (old self).has_point(hashed, number)
   }
@@ -145,6 +148,7 @@ pub fn Ring.set_members(edit self, listed: [Member<Node>]) fails RepeatedNode | 
 
   claim if fails { identical(self, old self) }
   claim hashes_alike(old self, self)
+  claim before Ring<Node, K>.points_for(_, changed) { changed != old @members }
   claim before Ring<Node, K>.hash_new_point(_, hashed, number) {
     not (old self).has_point(hashed, number)
   }

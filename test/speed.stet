@@ -1,4 +1,5 @@
-// Checks that a lookup is nearly as quick on a ring of 1.6 million points as on one of 1,600.
+// Checks that a lookup, or a change that changes nothing, is nearly as quick on a ring of 1.6
+// million points as on one of 1,600.
 //
 // A binary search takes two or three times as long on the large ring, and a pass over all the
 // points or the nodes takes hundreds of times as long. The limit lies far from both, and it's a
@@ -32,14 +33,14 @@ fn with_light_node(weight: Weight) -> TestRing {
   ring
 }
 
-// Returns how many lookups finish in a second, judging by one millisecond.
-fn rate(ring: TestRing, look_up: fn(TestRing, u64) -> Bool) -> F64 {
+// Returns how many calls finish in a second, judging by one millisecond.
+fn rate(edit ring: TestRing, call: fn(edit TestRing, u64) -> Bool) -> F64 {
   start = Clock.monotonic()
   var done: u64 = 0
   while Clock.monotonic() - start < 1ms {
     for _ in 0..key_count {
-      // Testing the answer keeps the compiler from dropping the lookup.
-      if not look_up(ring, done % key_count) { panic("a lookup gave a wrong answer") }
+      // Testing the answer keeps the compiler from dropping the call.
+      if not call(edit ring, done % key_count) { panic("a call gave a wrong answer") }
       done += 1
     }
   }
@@ -48,16 +49,17 @@ fn rate(ring: TestRing, look_up: fn(TestRing, u64) -> Bool) -> F64 {
 }
 
 // Other work on the machine can only slow a round down, so each ring's best round counts.
-fn compare(name: Str, small: TestRing, large: TestRing, look_up: fn(TestRing, u64) -> Bool) {
+fn compare(name: Str, small: TestRing, large: TestRing, call: fn(edit TestRing, u64) -> Bool) {
+  var small_ring = copy small, large_ring = copy large
   var small_rate = 0.0, large_rate = 0.0
   for _ in 0..20 {
-    small_rate = max(small_rate, rate(small, look_up))
-    large_rate = max(large_rate, rate(large, look_up))
+    small_rate = max(small_rate, rate(edit small_ring, call))
+    large_rate = max(large_rate, rate(edit large_ring, call))
   }
 
   slowdown = small_rate / large_rate
   Console.print("{name}: {slowdown.to_fixed(1)} times as long on the large ring")
-  if not (slowdown <= most_slowdown) { panic("a lookup slows down too much as the ring grows") }
+  if not (slowdown <= most_slowdown) { panic("a call slows down too much as the ring grows") }
 }
 
 fn main() {
@@ -92,4 +94,22 @@ fn main() {
       ring.available_replicas(key, 1, [down, 9]).size == 1
     })
   }
+
+  // A change that changes nothing has no need of the points, and one to a single node has no need
+  // of the other nodes either.
+  compare("an unchanged weight", few, many, (ring, key) => {
+    ring.set_weight(Int(key % 10), 1) catch _ { return false }
+    true
+  })
+
+  compare("0 for an absent node", few, many, (ring, _) => {
+    ring.set_weight(-1, 0) catch _ { return false }
+    not ring.remove(-1)
+  })
+
+  same_members = sparse.members.reversed()
+  compare("unchanged members", sparse, dense, (ring, _) => {
+    ring.set_members(same_members) catch _ { return false }
+    true
+  })
 }
