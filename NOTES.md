@@ -54,3 +54,5 @@ None.
 25. The ring never guesses at a hash function's range. Beside its first example, README.md says that
     both hashes must cover the same range, what happens if they don't, and what to do if my key hash
     has 32 bits.
+26. Setting an unchanged weight, or 0 for a node that's absent, changes no answer, doesn't pass over
+    the ring's points, and takes about as long as reading the weight.

@@ -154,7 +154,7 @@ demo/outage.stet is the whole program, with demo/store.stet.
 | Call | What it does |
 |-|-|
 | `Ring<Node, K>.new(hash_key, hash_point, density = 160)` | Makes an empty ring. A node gets `weight * density` points, which are numbered from 0. |
-| `set_weight(node, weight)` | Adds a node or changes its weight. A weight of 0 removes it. |
+| `set_weight(node, weight)` | Adds a node or changes its weight. A weight of 0 removes it. If the weight is unchanged, it does nothing. |
 | `remove(node)` | Removes a node, and returns whether it was there. |
 | `set_members(list)` | Replaces all the nodes at once, which is the fast way to build a large ring. It fails with `RepeatedNode` if a node is listed twice, even if the list also asks for too many points. |
 | `weight(node)`, `members` | A node's weight, or 0 if it's absent, and all the nodes in ascending order. |
@@ -210,6 +210,10 @@ with a weight of 1 for each node.
 | 100 | 50 ns | 110 ns | 0.4 ms | 0.1 ms | 0.6 ms |
 | 10,000 | 350 ns | 660 ns | 27 ms | 16 ms | 86 ms |
 
+Setting the weight that a node already has, or 0 for one that's absent, takes about as long as
+reading it, so a health check can set every weight on each round. If `set_members` changes no weight,
+it only has to sort your list.
+
 `available_replicas` adds a binary search for each node that you name, so three replicas with five
 nodes down take about 1 µs on 10,000 nodes. Its walk has to pass the down nodes' points, so it's
 longer if they have most of the weight.
@@ -244,6 +248,8 @@ and a port, or records that hold a list and an array.
 - `set_weight`, `remove` and `set_members` set just the weights that you ask for. They fail only for
   a repeated node or too many points, and then leave the ring as it was. The error is `RepeatedNode`
   just when a node repeats.
+- Setting the weight that a node already has, or 0 for one that's absent, succeeds and leaves the
+  ring just as it was.
 - Adding a node or raising its weight moves keys only onto it. Lowering its weight moves only keys
   that it held, and removing it moves exactly those.
 - Two rings with the same hash functions, density and weights give the same owners and replicas,
@@ -281,14 +287,16 @@ so they don't prove how long a call takes.
 - `replicas` and `available_replicas` each take one such search, and a walk of at most one lap. The
   walk stops as soon as it has enough nodes, or all that it could list.
 - `held_by`, `changes_to` and `plan_to` each walk at most twice as many points as the rings have.
-- Changing the nodes hashes no point that the ring already has.
+- Changing the nodes hashes no point that the ring already has, and only rebuilds the points if some
+  weight changes.
 
 ## What's only tested
 - **Real time.** test/speed.stet fails if an owner or a few replicas take over 20 times as long on a
-  ring with 1,000 times the points, with or without nodes down. test/stand_ins.stet fails if 100,000
-  lookups take over 10 s, with five of 10,000 nodes down. test/large.stet changes and compares rings
-  of 1.6 million points. test/uneven.stet fails if the three calls for planning take over 10 s
-  together, with weights of 4,096, 4,096 and 1. The other times are only measured.
+  ring with 1,000 times the points, with or without nodes down, or if a change that changes no weight
+  does. test/stand_ins.stet fails if 100,000 lookups take over 10 s, with five of 10,000 nodes down,
+  and test/health_check.stet if setting 20,000 unchanged weights does. test/large.stet changes and
+  compares rings of 1.6 million points. test/uneven.stet fails if the three calls for planning take
+  over 10 s together, with weights of 4,096, 4,096 and 1. The other times are only measured.
 - **Other types.** Tuples as nodes and records as keys are compared with a slow model, as Int, Text
   and record nodes are.
 - **Importing it.** test/importer.sh proves a separate program under `must not panic`, with texts,

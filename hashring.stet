@@ -101,7 +101,8 @@ pub fn Ring.weight(self, node: Node) -> Weight {
   weight_of(@members, node)
 }
 
-// Adds a node, or changes its weight. A weight of 0 removes it.
+// Adds a node, or changes its weight. A weight of 0 removes it. Setting the weight that it already
+// has takes about as long as reading it.
 pub fn Ring.set_weight(edit self, take node: Node, weight: Weight) fails TooManyPoints {
   spec total = total_weight(old @members) - (old self).weight(old node) + weight
 
@@ -114,6 +115,7 @@ pub fn Ring.set_weight(edit self, take node: Node, weight: Weight) fails TooMany
     not (old self).has_point(hashed, number)
   }
 
+  if weight == @weight(node) { return }
   next = with_weight(@members, node, weight)
   if not has_room(next, @density) { fail TooManyPoints {} }
   (@points, @members) = (@points_for(next), next)
@@ -155,7 +157,8 @@ pub fn Ring.set_members(edit self, listed: [Member<Node>]) fails RepeatedNode | 
 
   next = in_order(listed) else fail RepeatedNode {}
   if not has_room(next, @density) { fail TooManyPoints {} }
-  (@points, @members) = (@points_for(next), next)
+  if next != @members { @points = @points_for(next) }
+  @members = next
 }
 
 // Returns the key's position on the ring.

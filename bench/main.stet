@@ -41,6 +41,11 @@ fn main() {
       ring.members.size
     })
 
+    time("same weight", lookups, () => {
+      for _ in 0..lookups { ring.set_weight("newcomer", 1) }
+      ring.members.size
+    })
+
     time("moves_to", 1, () => before.moves_to(ring).size)
     time("held_by", 1, () => ring.held_by("newcomer", 3).size)
     time("changes_to", 1, () => before.changes_to(ring, 3, 3).size)

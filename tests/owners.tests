@@ -58,6 +58,17 @@ test "keys move only onto a node that grows, or off one that shrinks" (
   }
 }
 
+test "setting an unchanged weight changes no answer" (
+  layout: Layout,
+  steps: List<Step>,
+  node: Node,
+) {
+  before = ring_after(layout, steps)
+  var after = copy before
+  after.set_weight(node, before.weight(node))
+  expect after.members == before.members and before.changes_to(after, 5, 5).is_empty()
+}
+
 test "a ring's history makes no difference" (layout: Layout, steps: List<Step>) {
   ring = ring_after(layout, steps)
   var rebuilt = ring_after(layout, [])
