@@ -25,8 +25,8 @@ None.
     order of node. If each key starts on its replicas and I carry out the plan in that order, every
     source still has the range when it's fetched, and each node ends with exactly what it holds on
     the new ring. No node fetches what it has.
-13. A fetch's sources are all the nodes of the old list. Those that have left the ring come last, and
-    each group keeps its old order.
+13. A fetch's sources are all the nodes of the old list. Those that have left the ring come last,
+    and each group keeps its old order.
 14. With the count unchanged, when one node joins or gains weight, no other node fetches anything.
     When one leaves or loses weight, no other drops anything.
 15. Every list of ranges ascends without overlapping or wrapping, and two ranges that touch are
@@ -36,8 +36,8 @@ None.
 17. For a few replicas, finding what a node holds, which lists change or the plan takes time roughly
     in proportion to the rings' points, even when weights are very uneven.
 18. When I say which nodes are down, the answer never names one of them.
-19. Each of my key's replicas that's up is still in that answer. If all of them are up, the answer is
-    the replica list.
+19. Each of my key's replicas that's up is still in that answer. If all of them are up, the answer
+    is the replica list.
 20. The next nodes around the ring that are up stand in for the replicas that are down, and come
     after the replicas that are up. The answer never names a node twice, and is short only if too
     few nodes are up.
@@ -48,9 +48,9 @@ None.
 23. No plan that I'm given drops the last copy of a key. A plan is refused if the old replica lists
     aren't empty and the new ones are, though rule 16's error comes first. The other two comparisons
     still answer for such rings.
-24. A plan assumes that each key is on its replicas. README.md shows how I hand back what was written
-    while a node was down, and clears a key from a stand-in only once it's copied. The package has no
-    call for that.
+24. A plan assumes that each key is on its replicas. README.md shows how I hand back what was
+    written while a node was down, and clears a key from a stand-in only once it's copied. The
+    package has no call for that.
 25. The ring never guesses at a hash function's range. Beside its first example, README.md says that
     both hashes must cover the same range, what happens if they don't, and what to do if my key hash
     has 32 bits.

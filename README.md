@@ -146,6 +146,8 @@ demo/outage.stet is the whole program, with demo/store.stet.
 
 - **Clear a key from a stand-in only once it's copied,** to every replica. If one is still down, the
   key stays where it is, so hand back again when that node returns.
+- **If a node won't come back,** remove it by a plan that changes nothing else, in which no other
+  node drops anything. Then hand back on the new ring, before any other plan.
 - **Go through every server,** since a write has no stand-in when too few nodes are up.
 - **Keep the newer version,** since the node that returns may have an old one. If you delete a key
   while a node is down, write that as a new version too, or the key will come back.
@@ -178,8 +180,8 @@ demo/outage.stet is the whole program, with demo/store.stet.
   their order matters, store items in a List. A ring whose key hash stores a NaN can't be compared
   at all, even with its own copy.
 - **A move** has `first`, `last`, `from` and `to`. It includes both ends and never wraps, so a
-  stretch that crosses the top of the ring is two moves. Moves are in ascending order, and those that
-  touch and have the same owners are joined. `from` or `to` is none if that ring is empty.
+  stretch that crosses the top of the ring is two moves. Moves are in ascending order, and those
+  that touch and have the same owners are joined. `from` or `to` is none if that ring is empty.
 - **The other ranges** also have `first`, `last` and `covers(hash)`. They include both ends, never
   wrap and ascend without overlapping, and those that touch are joined unless their lists differ. A
   `HashRange` has nothing more. A `ReplicaChange` has the old and new lists, `from` and `to`.
@@ -211,8 +213,8 @@ with a weight of 1 for each node.
 | 10,000 | 350 ns | 660 ns | 27 ms | 16 ms | 86 ms |
 
 Setting the weight that a node already has, or 0 for one that's absent, takes about as long as
-reading it, so a health check can set every weight on each round. If `set_members` changes no weight,
-it only has to sort your list.
+reading it, so a health check can set every weight on each round. If `set_members` changes no
+weight, it only has to sort your list.
 
 `available_replicas` adds a binary search for each node that you name, so three replicas with five
 nodes down take about 1 µs on 10,000 nodes. Its walk has to pass the down nodes' points, so it's
@@ -226,9 +228,9 @@ points, however uneven the weights are. These are for three replicas, when one n
 | 100 | 0.1 ms | 0.2 ms | 0.5 ms |
 | 10,000 | 7 ms | 23 ms | 23 ms |
 
-Each range that changes has its own copy of its lists, so a large answer costs more. Planning a third
-copy on 10,000 nodes changes all 1.6 million lists, and takes about 2 s and 700 MB. The time also
-grows with the count, and for a plan with its square.
+Each range that changes has its own copy of its lists, so a large answer costs more. Planning a
+third copy on 10,000 nodes changes all 1.6 million lists, and takes about 2 s and 700 MB. The time
+also grows with the count, and for a plan with its square.
 
 ## What's proved
 The rules below are proved for any hashes, even ones that collide, on four kinds of ring. One has
@@ -236,7 +238,8 @@ Int nodes and Int keys. The other three have Str keys, and their nodes are Texts
 and a port, or records that hold a list and an array.
 
 **Lookups**
-- A key's owner is the node with the next point around the ring, and only an empty ring has no owner.
+- A key's owner is the node with the next point around the ring, and only an empty ring has no
+  owner.
 - A replica list starts with the owner, has the next distinct nodes in order, and is short only if
   the ring has too few.
 - `available_replicas` gives the next distinct nodes that aren't down, in order, and is short only
@@ -292,11 +295,12 @@ so they don't prove how long a call takes.
 
 ## What's only tested
 - **Real time.** test/speed.stet fails if an owner or a few replicas take over 20 times as long on a
-  ring with 1,000 times the points, with or without nodes down, or if a change that changes no weight
-  does. test/stand_ins.stet fails if 100,000 lookups take over 10 s, with five of 10,000 nodes down,
-  and test/health_check.stet if setting 20,000 unchanged weights does. test/large.stet changes and
-  compares rings of 1.6 million points. test/uneven.stet fails if the three calls for planning take
-  over 10 s together, with weights of 4,096, 4,096 and 1. The other times are only measured.
+  ring with 1,000 times the points, with or without nodes down, or if a change that changes no
+  weight does. test/stand_ins.stet fails if 100,000 lookups take over 10 s, with five of 10,000
+  nodes down, and test/health_check.stet if setting 20,000 unchanged weights does. test/large.stet
+  changes and compares rings of 1.6 million points. test/uneven.stet fails if the three calls for
+  planning take over 10 s together, with weights of 4,096, 4,096 and 1. The other times are only
+  measured.
 - **Other types.** Tuples as nodes and records as keys are compared with a slow model, as Int, Text
   and record nodes are.
 - **Importing it.** test/importer.sh proves a separate program under `must not panic`, with texts,
@@ -304,7 +308,8 @@ so they don't prove how long a call takes.
   nothing guarantees that the prover finds it for every type.
 - **The store in the examples.** `hand_back` and `carry_out` are run through drawn outages, writes
   and plans, after which each key's latest version has to be on just its replicas.
-- **The hashes in the examples.** With either pair, each of ten nodes owns at least 50 of 1,000 keys.
+- **The hashes in the examples.** With either pair, each of ten nodes owns at least 50 of 1,000
+  keys.
 - That shares follow weights and improve with density, that no point is stored twice, that the
   changes for one replica are the same ranges as the moves, that the available replicas are what the
   ring would give with the down nodes removed, and the wording of the errors.

@@ -54,6 +54,18 @@ test "a server that had no stand-in still gets the write that it missed" {
   expect copies_of(store, 150) == [("A", 2), ("B", 2)]
 }
 
+test "a key whose owner never returns is handed back once that node has left" {
+  (before, after) = (placed_ring("ABC"), placed_ring("AC"))
+  var store = empty_store()
+  for server in before.available_replicas(150, 1, ["B", "C"]) { put(edit store, server, 150, 1) }
+  hand_back(edit store, before, 1, down: ["B"])
+  carry_out(edit store, before.plan_to(after, 1, 1))
+  expect copies_of(store, 150) == [("A", 1)]
+
+  hand_back(edit store, after, 1, down: [])
+  expect copies_of(store, 150) == [("C", 1)]
+}
+
 type Copies = Int where 1 <= it <= 4
 
 // A write is of the key that's on a node's first point. An outage replaces the one before it.
