@@ -1,74 +1,53 @@
-import hashring { Ring }
-import ./model { Layout, Node, SmallCount, Step, model_after, own_hash, ring_after }
-
-// "E" collides with "B".
-table placed(node: Str, number: u32) -> u64 {
-  "A" | 0 => 100
-  "B" | 0 => 200
-  "B" | 1 => 250
-  "C" | 0 => 300
-  "D" | 0 => 400
-  "E" | 0 => 200
-  else    => panic("that point has no place")
-}
-
-fn four_nodes() -> Ring<Text, u64> {
-  var ring = Ring<Text, u64>.new(own_hash, placed, density: 1)
-  for node in ["A", "B", "C", "D"] { ring.set_weight(node, 1) }
-  ring
-}
+import ./fixtures { placed_ring }
+import ./model { Layout, Node, SmallCount, Step, model_after, ring_after }
 
 test "only a replica that's down is replaced, and the ring stays as it was" {
-  ring = four_nodes()
+  ring = placed_ring("ABCH")
   expect ring.available_replicas(50, 3, []) == ["A", "B", "C"]
-  expect ring.available_replicas(50, 3, ["D"]) == ["A", "B", "C"]
-  expect ring.available_replicas(50, 3, ["C"]) == ["A", "B", "D"]
+  expect ring.available_replicas(50, 3, ["H"]) == ["A", "B", "C"]
+  expect ring.available_replicas(50, 3, ["C"]) == ["A", "B", "H"]
   expect ring.replicas(50, 3) == ["A", "B", "C"]
 }
 
 test "a count of 1 gives the owner's stand-in" {
-  expect four_nodes().available_replicas(50, 1, ["A"]) == ["B"]
-  expect four_nodes().available_replicas(50, 1, ["B", "A"]) == ["C"]
+  expect placed_ring("ABCH").available_replicas(50, 1, ["A"]) == ["B"]
+  expect placed_ring("ABCH").available_replicas(50, 1, ["B", "A"]) == ["C"]
 }
 
 test "the list is empty for a count of 0 or an empty ring" {
-  empty = Ring<Text, u64>.new(own_hash, placed)
   down: List<Text> = each([], ["A"], ["B", "A"])
-  expect four_nodes().available_replicas(50, 0, down).is_empty()
-  expect empty.available_replicas(50, 2, down).is_empty()
+  expect placed_ring("ABCH").available_replicas(50, 0, down).is_empty()
+  expect placed_ring("").available_replicas(50, 2, down).is_empty()
 }
 
 test "the search for a stand-in wraps past the top" {
-  expect four_nodes().available_replicas(250, 2, ["D"]) == ["C", "A"]
-  expect four_nodes().available_replicas_at(401, 1, ["A"]) == ["B"]
+  expect placed_ring("ABCH").available_replicas(250, 2, ["H"]) == ["C", "A"]
+  expect placed_ring("ABCH").available_replicas_at(401, 1, ["A"]) == ["B"]
 }
 
 test "naming a node twice, or one that isn't on the ring, makes no difference" {
-  expect four_nodes().available_replicas(50, 2, ["E", "B", "B"]) == ["A", "C"]
-  expect four_nodes().available_replicas(50, 4, ["E", "B", "B"]) == ["A", "C", "D"]
+  expect placed_ring("ABCH").available_replicas(50, 2, ["E", "B", "B"]) == ["A", "C"]
+  expect placed_ring("ABCH").available_replicas(50, 4, ["E", "B", "B"]) == ["A", "C", "H"]
 }
 
 test "all the points of a node that's down are skipped" {
-  var ring = four_nodes()
-  ring.set_weight("B", 2)
-  expect ring.available_replicas(50, 2, ["B"]) == ["A", "C"]
+  expect placed_ring("ACCH").available_replicas(50, 2, ["C"]) == ["A", "H"]
 }
 
 test "when points collide, only the one whose node is down is skipped" {
-  var ring = four_nodes()
-  ring.set_weight("E", 1)
+  ring = placed_ring("ABCHE")
   expect ring.available_replicas(150, 1, ["B"]) == ["E"]
   expect ring.available_replicas(150, 1, ["E"]) == ["B"]
 }
 
 test "stand-ins come after the replicas that are up" {
-  expect four_nodes().available_replicas(50, 3, ["A"]) == ["B", "C", "D"]
+  expect placed_ring("ABCH").available_replicas(50, 3, ["A"]) == ["B", "C", "H"]
 }
 
 test "the list is shorter if no node can stand in" {
   count = each(3, Int.max_value())
-  expect four_nodes().available_replicas(50, count, ["C", "A"]) == ["B", "D"]
-  expect four_nodes().available_replicas(50, count, ["A", "B", "C", "D"]).is_empty()
+  expect placed_ring("ABCH").available_replicas(50, count, ["C", "A"]) == ["B", "H"]
+  expect placed_ring("ABCH").available_replicas(50, count, ["A", "B", "C", "H"]).is_empty()
 }
 
 test "available replicas match the model's" (layout: Layout, steps: List<Step>, down: List<Node>) {

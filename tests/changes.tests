@@ -1,7 +1,6 @@
-import hashring { DifferentKeyHash, ReplicaChange, Ring }
-import ./model { Layout, SmallCount, Step, by_letter, model_after, placed_ring, ring_after }
-
-const top = u64.max_value()
+import hashring { DifferentKeyHash, ReplicaChange }
+import ./fixtures { placed_ring, salted_ring, top }
+import ./model { Layout, SmallCount, Step, model_after, ring_after }
 
 // Each letter is a node.
 fn change(first: u64, last: u64, from: Str, to: Str) -> ReplicaChange<Text> {
@@ -53,17 +52,11 @@ test "a change that would leave no copy is still reported" {
     == [(0, 100, "A", true), (101, 200, "B", true), (201, 300, "C", true), (301, top, "A", true)]
 }
 
-fn salted(key: u64, salt: u64) -> u64 { key ^ salt }
-
 test "lists can be compared only if the rings hash keys alike" {
-  ring = Ring<Text, u64>.new(salted(_, 1), by_letter)
+  ring = salted_ring(1)
   count = each(0, 2)
-  expect ring.changes_to(Ring<Text, u64>.new(salted(_, 1), by_letter), count, count).is_empty()
-  expect ring.changes_to(
-    Ring<Text, u64>.new(salted(_, 2), by_letter),
-    count,
-    count,
-  ) fails DifferentKeyHash {}
+  expect ring.changes_to(salted_ring(1), count, count).is_empty()
+  expect ring.changes_to(salted_ring(2), count, count) fails DifferentKeyHash {}
   expect ring.changes_to(placed_ring("A"), count, count) fails DifferentKeyHash {}
 }
 

@@ -1,9 +1,5 @@
-import hashring { HashRange }
-import ./model { Layout, Step, model_after, placed_ring, ring_after }
-
-const top = u64.max_value()
-
-fn range(first: u64, last: u64) -> HashRange { HashRange { first, last } }
+import ./fixtures { placed_ring, range, top }
+import ./model { Layout, Step, model_after, ring_after }
 
 test "a node holds the ranges whose replicas include it" {
   ring = placed_ring("ABC")
@@ -34,7 +30,7 @@ test "what each node holds matches the model" (layout: Layout, steps: List<Step>
       held = ring.held_by(node, count)
       expect held == model.held_by(node, count)
       for key in model.probes() {
-        expect held.any(range => range.covers(key)) == ring.replicas(key, count).has(node)
+        expect held.any(each => each.covers(key)) == ring.replicas(key, count).has(node)
       }
     }
   }

@@ -2,6 +2,7 @@
 // with the real one.
 import hashring { Fetch, HashRange, Plan, ReplicaChange, Ring, Work }
 import splitmix
+import ./fixtures { own_hash, top }
 
 // There are few nodes and weights, so that generated steps often name the same ones.
 pub type Node = Int where 0 <= it <= 4
@@ -15,34 +16,6 @@ pub type Spread = anywhere | eight_places | both_ends | one_place
 pub data Layout { spread: Spread, seed: u8, density: SmallDensity }
 pub type Step = set_weight(Node, SmallWeight) | remove(Node)
 pub type TestRing = Ring<Int, u64>
-
-const top = u64.max_value()
-
-// A key is its own hash, so that a test can aim at any position.
-pub fn own_hash(key: u64) -> u64 { key }
-
-// Gives "b" points at 200, 1200, 2200 and so on, and the other letters likewise.
-pub fn by_letter(node: Str, number: u32) -> u64 {
-  u64(node[0] - 'a' + 1) * 100 + u64(number) * 1000
-}
-
-// Puts "E" on the same hash as "B", and the second point of "C" before its first.
-table placed(node: Str, number: u32) -> u64 {
-  "A" | 0 => 100
-  "B" | 0 => 200
-  "C" | 0 => 300
-  "C" | 1 => 150
-  "D" | 0 => 250
-  "E" | 0 => 200
-  else    => panic("that point has no place")
-}
-
-// Returns a ring of the points above, on which each letter that's listed adds 1 to a node's weight.
-pub fn placed_ring(letters: Str) -> Ring<Text, u64> {
-  var ring = Ring<Text, u64>.new(own_hash, placed, density: 1)
-  for letter in letters.chars { ring.set_weight("{letter}", ring.weight("{letter}") + 1) }
-  ring
-}
 
 pub fn point_hash(node: Int, number: u32, layout: Layout) -> u64 {
   hash = splitmix.mix((u64(layout.seed) << 48) + (u64(node) << 32) + u64(number))

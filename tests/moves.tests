@@ -1,40 +1,31 @@
-import hashring { DifferentKeyHash, Move, Ring }
-import ./model { Layout, Step, by_letter, model_after, own_hash, ring_after }
-
-const top = u64.max_value()
-
-fn ring_of(nodes: [Str]) -> Ring<Text, u64> {
-  var ring = Ring<Text, u64>.new(own_hash, by_letter, density: 1)
-  for node in nodes { ring.set_weight(node, 1) }
-  ring
-}
+import hashring { DifferentKeyHash, Move }
+import ./fixtures { placed_ring, salted_ring, top }
+import ./model { Layout, Step, model_after, ring_after }
 
 test "a stretch that crosses the top is reported as two moves" {
-  expect ring_of(["b"]).moves_to(ring_of(["a", "b"])) == [
-    Move<Text> { first: 0, last: 100, from: "b", to: "a" },
-    Move<Text> { first: 201, last: top, from: "b", to: "a" },
+  expect placed_ring("B").moves_to(placed_ring("AB")) == [
+    Move<Text> { first: 0, last: 100, from: "B", to: "A" },
+    Move<Text> { first: 201, last: top, from: "B", to: "A" },
   ]
 }
 
 test "the first node gains the whole ring, and the last one loses it" {
-  expect ring_of([]).moves_to(ring_of(["a"]))
-    == [Move<Text> { first: 0, last: top, from: none, to: "a" }]
-  expect ring_of(["a"]).moves_to(ring_of([]))
-    == [Move<Text> { first: 0, last: top, from: "a", to: none }]
-  expect ring_of([]).moves_to(ring_of([])).is_empty()
+  expect placed_ring("").moves_to(placed_ring("A"))
+    == [Move<Text> { first: 0, last: top, from: none, to: "A" }]
+  expect placed_ring("A").moves_to(placed_ring(""))
+    == [Move<Text> { first: 0, last: top, from: "A", to: none }]
+  expect placed_ring("").moves_to(placed_ring("")).is_empty()
 }
 
 test "a node that loses every collision moves nothing" {
-  expect ring_of(["ant", "bee"]).moves_to(ring_of(["ant", "ape", "bee"])).is_empty()
+  expect placed_ring("BC").moves_to(placed_ring("BCE")).is_empty()
 }
 
-fn salted(key: u64, salt: u64) -> u64 { key ^ salt }
-
 test "rings can be compared only if they hash keys with the same function and arguments" {
-  ring = Ring<Text, u64>.new(salted(_, 1), by_letter)
-  expect ring.moves_to(Ring<Text, u64>.new(salted(_, 1), by_letter)).is_empty()
-  expect ring.moves_to(Ring<Text, u64>.new(salted(_, 2), by_letter)) fails DifferentKeyHash {}
-  expect ring.moves_to(ring_of([])) fails DifferentKeyHash {}
+  ring = salted_ring(1)
+  expect ring.moves_to(salted_ring(1)).is_empty()
+  expect ring.moves_to(salted_ring(2)) fails DifferentKeyHash {}
+  expect ring.moves_to(placed_ring("")) fails DifferentKeyHash {}
 }
 
 test "moves cover exactly the keys whose owner differs in the model" (

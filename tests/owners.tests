@@ -1,37 +1,36 @@
 import hashring { Member, Ring, TooManyPoints }
-import ./model { Layout, Node, SmallWeight, Step, by_letter, model_after, own_hash, ring_after }
+import ./fixtures { own_hash, placed, placed_ring, top }
+import ./model { Layout, Node, SmallWeight, Step, model_after, ring_after }
 
 test "an empty ring has no owners" {
-  ring = Ring<Text, u64>.new(own_hash, by_letter)
+  ring = Ring<Text, u64>.new(own_hash, placed)
   expect ring.owner(5) is none and ring.members.is_empty()
 }
 
 test "a key belongs to the first point at or after it, and wraps past the last" {
-  var ring = Ring<Text, u64>.new(own_hash, by_letter, density: 1)
-  ring.set_weight("b", 2)
-  ring.set_weight("a", 1)
-  expect ring.owner(0) == "a" and ring.owner(100) == "a"
-  expect ring.owner(101) == "b" and ring.owner(1200) == "b"
-  expect ring.owner(1201) == "a" and ring.owner(u64.max_value()) == "a"
+  var ring = placed_ring("")
+  ring.set_weight("B", 2)
+  ring.set_weight("A", 1)
+  expect ring.owner(0) == "A" and ring.owner(100) == "A"
+  expect ring.owner(101) == "B" and ring.owner(1200) == "B"
+  expect ring.owner(1201) == "A" and ring.owner(top) == "A"
 }
 
 test "the least node wins a collision, and the other takes over when it leaves" {
-  var ring = Ring<Text, u64>.new(own_hash, by_letter, density: 1)
-  for node in each(["ant", "ape"], ["ape", "ant"]) { ring.set_weight(node, 1) }
-  ring.set_weight("bee", 1)
-  expect ring.owner(50) == "ant"
-  expect ring.remove("ant") and not ring.remove("ant")
-  expect ring.owner(50) == "ape"
+  var ring = placed_ring(each("BEC", "EBC"))
+  expect ring.owner(150) == "B"
+  expect ring.remove("B") and not ring.remove("B")
+  expect ring.owner(150) == "E"
 }
 
 test "a weight that asks for too many points is refused, and changes nothing" {
-  var ring = Ring<Text, u64>.new(own_hash, by_letter, density: 2)
-  ring.set_weight("a", 1)
+  var ring = Ring<Text, u64>.new(own_hash, placed, density: 2)
+  ring.set_weight("B", 1)
 
-  // The first would fit if "a" weren't there.
+  // The first would fit if "B" weren't there.
   weight = each(hashring.max_points / 2, Int.max_value())
-  expect ring.set_weight("b", weight) fails TooManyPoints {}
-  expect ring.members == [Member<Text> { node: "a" }] and ring.owner(150) == "a"
+  expect ring.set_weight("C", weight) fails TooManyPoints {}
+  expect ring.members == [Member<Text> { node: "B" }] and ring.owner(250) == "B"
 }
 
 test "weights and owners match the model's" (layout: Layout, steps: List<Step>) {

@@ -1,16 +1,11 @@
-import hashring { DifferentKeyHash, Fetch, HashRange, NoCopyLeft, Plan, Ring, Work }
-import ./model {
-  Layout, Node, SmallCount, SmallWeight, Step, by_letter, model_after, placed_ring, ring_after,
-}
-
-const top = u64.max_value()
+import hashring { DifferentKeyHash, Fetch, NoCopyLeft, Plan, Work }
+import ./fixtures { placed_ring, range, salted_ring, top }
+import ./model { Layout, Node, SmallCount, SmallWeight, Step, model_after, ring_after }
 
 // Each letter is a node.
 fn fetch(first: u64, last: u64, sources: Str) -> Fetch<Text> {
   Fetch { first, last, sources: sources.chars.map(c => "{c}") }
 }
-
-fn range(first: u64, last: u64) -> HashRange { HashRange { first, last } }
 
 fn work<Range: Copy + Owned>(node: Str, ranges: [Range]) -> Work<Text, Range> {
   Work { node, ranges: copy ranges }
@@ -132,12 +127,10 @@ test "fetches are joined if their sources match, though their old lists don't" {
   }
 }
 
-fn salted(key: u64, salt: u64) -> u64 { key ^ salt }
-
 test "there's no plan between rings that hash keys differently" {
-  ring = Ring<Text, u64>.new(salted(_, 1), by_letter)
-  expect ring.plan_to(Ring<Text, u64>.new(salted(_, 1), by_letter), 2, 2) == Plan<Text> {}
-  expect ring.plan_to(Ring<Text, u64>.new(salted(_, 2), by_letter), 2, 2) fails DifferentKeyHash {}
+  ring = salted_ring(1)
+  expect ring.plan_to(salted_ring(1), 2, 2) == Plan<Text> {}
+  expect ring.plan_to(salted_ring(2), 2, 2) fails DifferentKeyHash {}
   expect ring.plan_to(placed_ring("A"), 2, 2) fails DifferentKeyHash {}
 
   // This would leave no copy either.

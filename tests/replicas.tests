@@ -1,17 +1,14 @@
-import hashring { Ring }
-import ./model { Layout, Node, Step, by_letter, model_after, own_hash, ring_after }
+import ./fixtures { placed_ring }
+import ./model { Layout, Node, Step, model_after, ring_after }
 
 test "replicas go onward around the ring, and skip a node that's already listed" {
-  var ring = Ring<Text, u64>.new(own_hash, by_letter, density: 1)
-  expect ring.replicas(0, 3).is_empty()
+  expect placed_ring("").replicas(0, 3).is_empty()
 
-  // The points are a at 100, b at 200, c at 300, and b again at 1200.
-  ring.set_weight("a", 1)
-  ring.set_weight("b", 2)
-  ring.set_weight("c", 1)
-  expect ring.replicas(150, 3) == ["b", "c", "a"]
-  expect ring.replicas(301, 2) == ["b", "a"]
-  expect ring.replicas(301, Int.max_value()) == ["b", "a", "c"]
+  // The points are A at 100, B at 200, C at 300, and B again at 1200.
+  ring = placed_ring("ABBC")
+  expect ring.replicas(150, 3) == ["B", "C", "A"]
+  expect ring.replicas(301, 2) == ["B", "A"]
+  expect ring.replicas(301, Int.max_value()) == ["B", "A", "C"]
   expect ring.replicas(301, 0).is_empty()
 }
 

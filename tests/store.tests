@@ -1,7 +1,8 @@
 // Takes the store that README.md shows through outages and plans.
 import hashring { Ring }
 import /demo/store { Store, carry_out, hand_back, put }
-import ./model { Layout, Node, SmallWeight, own_hash, placed_ring, point_hash }
+import ./fixtures { own_hash, placed_ring }
+import ./model { Layout, Node, SmallWeight, point_hash }
 
 const servers: List<Text> = ["A", "B", "C", "D", "E"]
 
