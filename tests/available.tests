@@ -40,6 +40,10 @@ test "when points collide, only the one whose node is down is skipped" {
   expect ring.available_replicas(150, 1, ["E"]) == ["B"]
 }
 
+test "when points collide and both nodes are down, both are skipped" {
+  expect placed_ring("ABCE").available_replicas(150, 2, ["B", "E"]) == ["C", "A"]
+}
+
 test "stand-ins come after the replicas that are up" {
   expect placed_ring("ABCH").available_replicas(50, 3, ["A"]) == ["B", "C", "H"]
 }

@@ -6,7 +6,8 @@ pub const top = u64.max_value()
 // A key is its own hash, so that a test can aim at any position.
 pub fn own_hash(key: u64) -> u64 { key }
 
-// "E" collides with "B", and the second point of "C" comes before its first.
+// "E" collides with "B", the second point of "C" comes before its first, and "F" and "G" are at the
+// ring's two ends.
 pub table placed(node: Str, number: u32) -> u64 {
   "A" | 0 => 100
   "B" | 0 => 200
@@ -15,6 +16,8 @@ pub table placed(node: Str, number: u32) -> u64 {
   "C" | 1 => 150
   "D" | 0 => 250
   "E" | 0 => 200
+  "F" | 0 => 0
+  "G" | 0 => top
   "H" | 0 => 400
   else    => panic("that point has no place")
 }

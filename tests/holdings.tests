@@ -22,6 +22,11 @@ test "a node that loses a collision holds nothing until there's a second copy" {
   expect placed_ring("ABCE").held_by("E", 2) == [range(101, 200)]
 }
 
+test "a point at 0 holds that one hash, and the second copy of those below the top" {
+  expect placed_ring("ABCFG").held_by("F", 1) == [range(0, 0)]
+  expect placed_ring("ABCFG").held_by("F", 2) == [range(0, 0), range(301, top)]
+}
+
 test "what each node holds matches the model" (layout: Layout, steps: List<Step>) {
   ring = ring_after(layout, steps)
   model = model_after(layout, steps)

@@ -17,6 +17,13 @@ test "the first node gains the whole ring, and the last one loses it" {
   expect placed_ring("").moves_to(placed_ring("")).is_empty()
 }
 
+test "a point at either end of the ring takes its own hash" {
+  expect placed_ring("ABC").moves_to(placed_ring("ABCFG")) == [
+    Move<Text> { first: 0, last: 0, from: "A", to: "F" },
+    Move<Text> { first: 301, last: top, from: "A", to: "G" },
+  ]
+}
+
 test "a node that loses every collision moves nothing" {
   expect placed_ring("BC").moves_to(placed_ring("BCE")).is_empty()
 }

@@ -1,4 +1,4 @@
-import hashring { DifferentKeyHash, Fetch, NoCopyLeft, Plan, Work }
+import hashring { DifferentKeyHash, Fetch, Move, NoCopyLeft, Plan, Work }
 import ./fixtures { placed_ring, range, salted_ring, top }
 import ./model { Layout, Node, SmallCount, SmallWeight, Step, model_after, ring_after }
 
@@ -89,6 +89,55 @@ test "going from two copies to three drops nothing" {
       work("B", [fetch(201, 300, "CA")]),
       work("C", [fetch(0, 100, "AB"), fetch(301, top, "AB")]),
     ],
+  }
+}
+
+test "going from three copies to two fetches nothing" {
+  expect placed_ring("ABC").plan_to(placed_ring("ABC"), 3, 2) == Plan<Text> {
+    drops: [
+      work("A", [range(101, 200)]),
+      work("B", [range(201, 300)]),
+      work("C", [range(0, 100), range(301, top)]),
+    ],
+  }
+}
+
+test "going from no copies to one fetches from no sources" {
+  expect placed_ring("ABC").plan_to(placed_ring("ABC"), 0, 1) == Plan<Text> {
+    fetches: [
+      work("A", [fetch(0, 100, ""), fetch(301, top, "")]),
+      work("B", [fetch(101, 200, "")]),
+      work("C", [fetch(201, 300, "")]),
+    ],
+  }
+}
+
+test "a node that loses weight drops just the range of the point that it lost" {
+  before = placed_ring("ABCC")
+  var after = copy before
+  after.set_weight("C", 1)
+  expect before.moves_to(after) == [Move<Text> { first: 101, last: 150, from: "C", to: "B" }]
+  expect before.plan_to(after, 1, 1) == Plan<Text> {
+    fetches: [work("B", [fetch(101, 150, "C")])],
+    drops: [work("C", [range(101, 150)])],
+  }
+}
+
+test "when the winner of a collision leaves, the loser fetches its range" {
+  before = placed_ring("ABCE")
+  var after = copy before
+  after.remove("B")
+  expect before.moves_to(after) == [Move<Text> { first: 101, last: 200, from: "B", to: "E" }]
+  expect before.plan_to(after, 1, 1) == Plan<Text> {
+    fetches: [work("E", [fetch(101, 200, "B")])],
+    drops: [work("B", [range(101, 200)])],
+  }
+}
+
+test "sources that have left come last, in the order that they had" {
+  expect placed_ring("ABC").plan_to(placed_ring("CD"), 3, 3) == Plan<Text> {
+    fetches: [work("D", [fetch(0, 100, "CAB"), fetch(101, 200, "CBA"), fetch(201, top, "CAB")])],
+    drops: [work("A", [range(0, top)]), work("B", [range(0, top)])],
   }
 }
 

@@ -1,4 +1,4 @@
-import ./fixtures { placed_ring }
+import ./fixtures { placed_ring, top }
 import ./model { Layout, Node, Step, model_after, ring_after }
 
 test "replicas go onward around the ring, and skip a node that's already listed" {
@@ -10,6 +10,10 @@ test "replicas go onward around the ring, and skip a node that's already listed"
   expect ring.replicas(301, 2) == ["B", "A"]
   expect ring.replicas(301, Int.max_value()) == ["B", "A", "C"]
   expect ring.replicas(301, 0).is_empty()
+}
+
+test "the top key's replicas wrap from a point at the top to one at 0" {
+  expect placed_ring("ABCFG").replicas(top, 3) == ["G", "F", "A"]
 }
 
 test "replicas match the model's" (layout: Layout, steps: List<Step>) {
