@@ -1,23 +1,15 @@
 // Sets the weights that 10,000 nodes already have, and then 0 for 10,000 nodes that are absent, as
 // a health check would.
-import hashring { Member, Ring }
-import xxh
+import hashring { Member }
+import ./helpers { check, ring_of, servers }
 
 const size = 10_000
 const time_limit = 10s
 
-fn hash_key(key: Str) -> u64 { xxh.xxh64(key) }
-fn hash_point(node: Str, number: u32) -> u64 { xxh.xxh64(node, seed: number) }
-
-fn check(holds: Bool, rule: Str) {
-  if not holds { panic("expected that {rule}") }
-}
-
 fn main() {
-  present = List.filled_by(size, n => Member<Text> { node: "server-{n}" })
+  present = servers(size)
   absent = List.filled_by(size, n => Member<Text> { node: "spare-{n}", weight: 0 })
-  var ring = Ring<Text, Str>.new(hash_key, hash_point)
-  ring.set_members(present)
+  var ring = ring_of(present)
   before = copy ring
 
   start = Clock.monotonic()

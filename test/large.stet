@@ -1,20 +1,11 @@
 // Changes a ring of 10,000 nodes and 1.6 million points. A lookup that scanned the points would
 // take far too long to finish here.
-import hashring { Member, Ring }
-import xxh
+import ./helpers { check, ring_of, servers }
 
 const size = 10_000
 
-fn hash_key(key: Str) -> u64 { xxh.xxh64(key) }
-fn hash_point(node: Str, number: u32) -> u64 { xxh.xxh64(node, seed: number) }
-
-fn check(holds: Bool, rule: Str) {
-  if not holds { panic("expected that {rule}") }
-}
-
 fn main() {
-  var before = Ring<Text, Str>.new(hash_key, hash_point)
-  before.set_members(List.filled_by(size, n => Member<Text> { node: "server-{n}" }))
+  before = ring_of(servers(size))
   var after = copy before
   after.set_weight("newcomer", 100)
   after.remove("server-7")

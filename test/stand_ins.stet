@@ -1,19 +1,10 @@
 // Looks up 100,000 keys on a ring of 10,000 nodes, of which five are down.
-import hashring { Member, Ring }
-import xxh
+import ./helpers { check, ring_of, servers }
 
 const time_limit = 10s
 
-fn hash_key(key: Str) -> u64 { xxh.xxh64(key) }
-fn hash_point(node: Str, number: u32) -> u64 { xxh.xxh64(node, seed: number) }
-
-fn check(holds: Bool, rule: Str) {
-  if not holds { panic("expected that {rule}") }
-}
-
 fn main() {
-  var ring = Ring<Text, Str>.new(hash_key, hash_point)
-  ring.set_members(List.filled_by(10_000, n => Member<Text> { node: "server-{n}" }))
+  ring = ring_of(servers(10_000))
   down = [9_999, 7, 4_242, 0, 123].map(n => "server-{n}")
   keys = List.filled_by(100_000, n => "user:{n}")
 

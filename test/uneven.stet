@@ -1,21 +1,13 @@
 // Plans a join on a ring whose weights are very uneven. A third replica is thousands of points away
 // from most hashes, so a fresh walk from each point would take far too long.
-import hashring { HashRange, Member, Ring }
-import xxh
+import hashring { HashRange, Member }
+import ./helpers { check, ring_of }
 
 const time_limit = 10s
 const copies = 3
 
-fn hash_key(key: Str) -> u64 { xxh.xxh64(key) }
-fn hash_point(node: Str, number: u32) -> u64 { xxh.xxh64(node, seed: number) }
-
-fn check(holds: Bool, rule: Str) {
-  if not holds { panic("expected that {rule}") }
-}
-
 fn main() {
-  var before = Ring<Text, Str>.new(hash_key, hash_point)
-  before.set_members([
+  before = ring_of([
     Member { node: "amber", weight: 4_096 },
     Member { node: "birch", weight: 4_096 },
     Member { node: "cedar" },
