@@ -303,10 +303,10 @@ so they don't prove how long a call takes.
   measured.
 - **Other types.** Tuples as nodes and records as keys are compared with a slow model, as Int, Text
   and record nodes are.
-- **Importing it.** slow/importer.sh proves a separate program under `must not panic`, with texts,
-  records, arrays and lists as nodes. Your program's proof is made afresh for your own types, and
-  nothing guarantees that the prover finds it for every type. The script can take two minutes, so
-  `stet test --scripts` leaves it out. Run it from this folder after any change to the package.
+- **Importing it.** test/importer.sh proves a separate program under `must not panic`, with Int
+  nodes. Your program's proof is made afresh for your own types, and nothing guarantees that the
+  prover finds it for every type. slow/importer.sh adds texts, records, arrays and lists, and can
+  take two minutes. Run it from this folder after any change to the package.
 - **The store in the examples.** `hand_back` and `carry_out` are run through drawn outages, writes
   and plans, after which each key's latest version has to be on just its replicas.
 - **The hashes in the examples.** With either pair, each of ten nodes owns at least 50 of 1,000
