@@ -7,6 +7,12 @@ pub data ReplicaChange<Node> { first: u64, last: u64, from: List<Node>, to: List
 
 pub fn ReplicaChange.covers(self, hash: u64) -> Bool { @first <= hash <= @last }
 
+ReplicaChange<Node: Equal> is Joinable {
+  fn bounds(self) -> HashRange { HashRange { first: @first, last: @last } }
+  fn set_bounds(edit self, bounds: HashRange) { (@first, @last) = (bounds.first, bounds.last) }
+  fn names_same_nodes(self, other: Self) -> Bool { @from == other.from and @to == other.to }
+}
+
 // Returns the ranges of hashes whose `count` replicas on this ring differ from their `other_count`
 // replicas on the other, if only in order. They're in ascending order and don't overlap, and two
 // that touch have different lists.
@@ -65,7 +71,7 @@ pub fn Ring.changes_to(
     if not @has_same_nodes(here.ranks, other, there.ranks) {
       (from, to) = (@nodes_of(here.ranks), other.nodes_of(there.ranks))
       prove from == ours and to == theirs and from != to
-      add_change_below(edit changes, ReplicaChange { first, last, from, to })
+      add_below(edit changes, ReplicaChange { first, last, from, to })
     } else {
       prove ours == theirs
     }
@@ -100,20 +106,4 @@ fn Ring.has_same_nodes(self, ranks: [u32], other: Ring<Node, K>, other_ranks: [u
   }
 
   true
-}
-
-// Adds to a list in descending order, and extends its lowest change if the new one leads into that.
-fn add_change_below<Node: Equal + Owned>(
-  edit changes: List<ReplicaChange<Node>>,
-  take change: ReplicaChange<Node>,
-) {
-  if edit changes.last() is some(lowest) and leads_into(change, lowest) {
-    lowest.first = change.first
-  } else {
-    changes.push(change)
-  }
-}
-
-fn leads_into<Node: Equal>(lower: ReplicaChange<Node>, higher: ReplicaChange<Node>) -> Bool {
-  touches(lower.last, higher.first) and lower.from == higher.from and lower.to == higher.to
 }

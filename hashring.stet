@@ -11,6 +11,7 @@ part changes
 part holdings
 part moves
 part plan
+part ranges
 part terms
 part proofs/available
 part proofs/lists
@@ -226,6 +227,15 @@ pub fn Ring.replicas_at(self, hash: u64, count: Count) -> List<Node> {
 }
 
 fn Ring.arc_owner(self, arc: Size) -> read Node? { @members[try arc_rank(@points, arc)].node }
+
+// Starts a sweep of all the replica lists, from the top hash down.
+fn Ring.start_sweep(self, count: Count) -> Sweep {
+  claim @is_sweep(result, count, u64.max_value())
+
+  start = Sweep.new(@points, min(count, @members.size))
+  proof full_lap_meets_all(self, start.ranks)
+  start
+}
 
 fn has_room<Node>(next: [Member<Node>], density: Density) -> Bool {
   claim result == fits(next, density)

@@ -2,11 +2,6 @@
 
 part of hashring
 
-// A range of hashes, which includes both its ends and never wraps.
-pub data HashRange { first: u64, last: u64 }
-
-pub fn HashRange.covers(self, hash: u64) -> Bool { @first <= hash <= @last }
-
 // Returns the ranges of hashes whose `count` replicas include the node. They're in ascending order,
 // and don't overlap or touch.
 pub fn Ring.held_by(self, node: Node, count: Count) -> List<HashRange> {
@@ -51,23 +46,3 @@ pub fn Ring.held_by(self, node: Node, count: Count) -> List<HashRange> {
   held.reverse()
   held
 }
-
-fn Ring.start_sweep(self, count: Count) -> Sweep {
-  claim @is_sweep(result, count, u64.max_value())
-
-  start = Sweep.new(@points, min(count, @members.size))
-  proof full_lap_meets_all(self, start.ranks)
-  start
-}
-
-// Adds to a list in descending order, and extends its lowest range if the new one touches that.
-fn add_below(edit ranges: List<HashRange>, range: HashRange) {
-  if edit ranges.last() is some(lowest) and touches(range.last, lowest.first) {
-    lowest.first = range.first
-  } else {
-    ranges.push(range)
-  }
-}
-
-// Whether a range that ends at `last` is followed at once by one that starts at `first`.
-fn touches(last: u64, first: u64) -> Bool { last < first and last + 1 == first }

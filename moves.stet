@@ -8,6 +8,12 @@ pub data Move<Node> { first: u64, last: u64, from: Node?, to: Node? }
 
 pub fn Move.covers(self, hash: u64) -> Bool { @first <= hash <= @last }
 
+Move<Node: Equal> is Joinable {
+  fn bounds(self) -> HashRange { HashRange { first: @first, last: @last } }
+  fn set_bounds(edit self, bounds: HashRange) { (@first, @last) = (bounds.first, bounds.last) }
+  fn names_same_nodes(self, other: Self) -> Bool { @from == other.from and @to == other.to }
+}
+
 // A key may have a different hash on each of two rings, so no ranges could say which keys move.
 pub data DifferentKeyHash {}
 
@@ -53,24 +59,8 @@ pub fn Ring.moves_to(self, other: Ring<Node, K>) -> List<Move<Node>> fails Diffe
       if first <= hash <= last { @owner_at(hash) == from and other.owner_at(hash) == to }
     }
 
-    if from != to { add_move(edit moves, Move { first, last, from, to }) }
+    if from != to { add_above(edit moves, Move { first, last, from, to }) }
     if last == u64.max_value() { return moves }
     first = last + 1
   }
-}
-
-// Extends the latest move if the new one carries straight on from it.
-fn add_move<Node: Equal + Owned>(edit moves: List<Move<Node>>, take move: Move<Node>) {
-  if edit moves.last() is some(latest) and continues(latest, move) {
-    latest.last = move.last
-  } else {
-    moves.push(move)
-  }
-}
-
-fn continues<Node: Equal>(earlier: Move<Node>, later: Move<Node>) -> Bool {
-  earlier.last < later.first
-    and earlier.last + 1 == later.first
-    and earlier.from == later.from
-    and earlier.to == later.to
 }

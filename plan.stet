@@ -8,6 +8,12 @@ pub data Fetch<Node> { first: u64, last: u64, sources: List<Node> }
 
 pub fn Fetch.covers(self, hash: u64) -> Bool { @first <= hash <= @last }
 
+Fetch<Node: Equal> is Joinable {
+  fn bounds(self) -> HashRange { HashRange { first: @first, last: @last } }
+  fn set_bounds(edit self, bounds: HashRange) { (@first, @last) = (bounds.first, bounds.last) }
+  fn names_same_nodes(self, other: Self) -> Bool { @sources == other.sources }
+}
+
 // One node's part in a stage of a plan. It has at least one range, and they're in ascending order
 // and don't overlap. Fetches touch only if their sources differ, and drops never do.
 pub data Work<Node, Range> { node: Node, ranges: List<Range> = [] }
@@ -142,7 +148,7 @@ fn Ring.add_fetches(self, edit fetches: Draft<Node, Fetch<Node>>, change: Replic
     if change.from.has(node) { continue }
     edit work = fetches.get_or_insert_by(node, () => Work { node })
     sources = @members_first(change.from)
-    add_fetch(edit work.ranges, Fetch { first: change.first, last: change.last, sources })
+    add_above(edit work.ranges, Fetch { first: change.first, last: change.last, sources })
   }
 }
 
@@ -158,7 +164,7 @@ fn add_drops<Node: Key + Copy + Owned>(
 
     if change.to.has(node) { continue }
     edit work = drops.get_or_insert_by(node, () => Work { node })
-    add_drop(edit work.ranges, HashRange { first: change.first, last: change.last })
+    add_above(edit work.ranges, HashRange { first: change.first, last: change.last })
   }
 }
 
@@ -186,29 +192,4 @@ fn Ring.members_first(self, nodes: [Node]) -> List<Node> {
   claim result == @sources_for(nodes)
 
   nodes.filter(node => @weight(node) > 0) + nodes.filter(node => @weight(node) == 0)
-}
-
-// Extends the latest fetch if the new one carries straight on from it, with the same sources.
-fn add_fetch<Node: Equal + Owned>(edit fetches: List<Fetch<Node>>, take fetch: Fetch<Node>) {
-  claim not fetches.is_empty()
-  claim adds_fetch(old fetches, fetches, (old fetch).first, (old fetch).last, (old fetch).sources)
-
-  if edit fetches.last() is some(latest)
-      and touches(latest.last, fetch.first)
-      and latest.sources == fetch.sources {
-    latest.last = fetch.last
-  } else {
-    fetches.push(fetch)
-  }
-}
-
-// Extends the latest drop if the new one carries straight on from it.
-fn add_drop(edit drops: List<HashRange>, range: HashRange) {
-  claim not drops.is_empty() and adds_range(old drops, drops, range.first, range.last)
-
-  if edit drops.last() is some(latest) and touches(latest.last, range.first) {
-    latest.last = range.last
-  } else {
-    drops.push(range)
-  }
 }
