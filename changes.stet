@@ -23,17 +23,14 @@ pub fn Ring.changes_to(
   other_count: Count,
 ) -> List<ReplicaChange<Node>> fails DifferentKeyHash {
   claim fails == (@hash_key != other.hash_key)
+  claim if succeeds { is_tidy_list(result) }
   claim if succeeds {
     every change in result { is_true_change(self, other, count, other_count, change) }
   }
 
   claim if succeeds {
-    every at in 1..result.size { is_change_before(result[at - 1], result[at]) }
-  }
-
-  claim if succeeds {
     every hash: u64 {
-      has_change(result, hash)
+      any_covers(result, hash)
         == (@replica_list(hash, count) != other.replica_list(hash, other_count))
     }
   }
@@ -54,10 +51,10 @@ pub fn Ring.changes_to(
       last < change.first and is_true_change(self, other, count, other_count, change)
     }
 
-    invariant every at in 1..changes.size { is_change_before(changes[at], changes[at - 1]) }
+    invariant every at in 1..changes.size { precedes(changes[at], changes[at - 1]) }
     invariant every hash: u64 {
       if hash > last and @replica_list(hash, count) != other.replica_list(hash, other_count) {
-        has_change(changes, hash)
+        any_covers(changes, hash)
       }
     }
 

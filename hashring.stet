@@ -8,6 +8,7 @@ pub module
 
 part available
 part changes
+part former_terms
 part holdings
 part moves
 part plan
@@ -282,7 +283,7 @@ fn Ring.kept_points(self, next: [Member<Node>]) -> List<Point> {
   claim if @can_hold(next) {
     every rank, member in next {
       every number in 0..min(member.weight, @weight(member.node)) * @density {
-        lists(result, rank, number)
+        includes_point(result, rank, number)
       }
     }
   }
@@ -302,7 +303,7 @@ fn Ring.added_points(self, next: [Member<Node>]) -> List<Point> {
   claim if @can_hold(next) {
     every rank, member in next {
       every number in @weight(member.node) * @density..member.weight * @density {
-        lists(result, rank, number)
+        includes_point(result, rank, number)
       }
     }
   }

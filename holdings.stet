@@ -5,9 +5,9 @@ part of hashring
 // Returns the ranges of hashes whose `count` replicas include the node. They're in ascending order,
 // and don't overlap or touch.
 pub fn Ring.held_by(self, node: Node, count: Count) -> List<HashRange> {
-  claim are_apart(result)
+  claim is_tidy_list(result)
   claim every hash: u64 {
-    has_hash(result, hash) == @replica_list(hash, count).has(node)
+    any_covers(result, hash) == @replica_list(hash, count).has(node)
   }
 
   // It walks at most one lap to start with, and then passes each point at most once.
@@ -22,9 +22,11 @@ pub fn Ring.held_by(self, node: Node, count: Count) -> List<HashRange> {
     invariant @is_sweep(here, count, last)
     invariant sweep.put_first.calls.size == @points.size - here.arc
     invariant every range in held { last < range.first <= range.last }
-    invariant every at in 1..held.size { held[at].last + 1 < held[at - 1].first }
+    invariant every at in 1..held.size { precedes(held[at], held[at - 1]) }
     invariant every hash: u64 {
-      if hash > last { has_hash(held, hash) == @replica_list(hash, count).has(node) }
+      if hash > last {
+        any_covers(held, hash) == @replica_list(hash, count).has(node)
+      }
     }
 
     decreases last

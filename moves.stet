@@ -26,7 +26,7 @@ DifferentKeyHash is Shown {
 pub fn Ring.moves_to(self, other: Ring<Node, K>) -> List<Move<Node>> fails DifferentKeyHash {
   claim fails == (@hash_key != other.hash_key)
   claim if succeeds {
-    are_tidy(result) and every move in result { is_true_move(self, other, move) }
+    is_tidy_list(result) and every move in result { is_true_move(self, other, move) }
   }
 
   claim if succeeds {
@@ -42,10 +42,10 @@ pub fn Ring.moves_to(self, other: Ring<Node, K>) -> List<Move<Node>> fails Diffe
   var moves = List<Move<Node>>(), first: u64 = 0, here: Size = 0, there: Size = 0
   loop {
     invariant here <= arc_of(@points, first) and there <= arc_of(other.points, first)
-    invariant are_tidy(moves)
+    invariant is_tidy_list(moves)
     invariant every move in moves { move.last < first and is_true_move(self, other, move) }
     invariant every hash: u64 {
-      if hash < first and @owner_at(hash) != other.owner_at(hash) { is_covered(moves, hash) }
+      if hash < first and @owner_at(hash) != other.owner_at(hash) { any_covers(moves, hash) }
     }
 
     decreases u64.max_value() - first

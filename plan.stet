@@ -51,11 +51,11 @@ pub fn Ring.plan_to(self, other: Ring<Node, K>, count: Count, other_count: Count
   claim fails == (@hash_key != other.hash_key or (copies > 0 and other_copies == 0))
   claim (fails DifferentKeyHash) == (@hash_key != other.hash_key)
   claim if succeeds {
-    is_stage(result.fetches) and every work in result.fetches { are_tidy_fetches(work.ranges) }
+    is_stage(result.fetches) and every work in result.fetches { is_tidy_list(work.ranges) }
   }
 
   claim if succeeds {
-    is_stage(result.drops) and every work in result.drops { are_apart(work.ranges) }
+    is_stage(result.drops) and every work in result.drops { is_tidy_list(work.ranges) }
   }
 
   claim if succeeds {

@@ -118,14 +118,61 @@ spec fn Ring.can_hold(self, listed: [Member<Node>]) -> Bool {
   is_membership(listed) and fits(listed, @density)
 }
 
-spec fn lists(placed: [Point], rank: Int, number: Int) -> Bool {
+spec fn includes_point(placed: [Point], rank: Int, number: Int) -> Bool {
   any point in placed { point.rank == rank and point.number == number }
 }
 
 spec fn has_all_due<Node>(placed: [Point], listed: [Member<Node>], density: Density) -> Bool {
   every rank, member in listed {
-    every number in 0..member.weight * density { lists(placed, rank, number) }
+    every number in 0..member.weight * density { includes_point(placed, rank, number) }
   }
+}
+
+// How claims see any kind of range. It shares nothing with Joinable, which is the code that they
+// check. Two ranges are alike if they name the same nodes in the same order.
+trait Span {
+  spec start(self) -> u64
+  spec end(self) -> u64
+  spec is_like(self, other: Self) -> Bool
+}
+
+pub HashRange is Span {
+  spec fn start(self) -> u64 { @first }
+  spec fn end(self) -> u64 { @last }
+  spec fn is_like(self, _other: Self) -> Bool { true }
+}
+
+pub Move<Node: Equal> is Span {
+  spec fn start(self) -> u64 { @first }
+  spec fn end(self) -> u64 { @last }
+  spec fn is_like(self, other: Self) -> Bool { @from == other.from and @to == other.to }
+}
+
+pub ReplicaChange<Node: Equal> is Span {
+  spec fn start(self) -> u64 { @first }
+  spec fn end(self) -> u64 { @last }
+  spec fn is_like(self, other: Self) -> Bool { @from == other.from and @to == other.to }
+}
+
+pub Fetch<Node: Equal> is Span {
+  spec fn start(self) -> u64 { @first }
+  spec fn end(self) -> u64 { @last }
+  spec fn is_like(self, other: Self) -> Bool { @sources == other.sources }
+}
+
+pub spec fn any_covers<Range: Span>(ranges: [Range], hash: u64) -> Bool {
+  any range in ranges { range.start() <= hash <= range.end() }
+}
+
+// Whether one range ends before another starts, and couldn't be joined to it.
+pub spec fn precedes<Range: Span>(lower: Range, higher: Range) -> Bool {
+  lower.end() < higher.start() and (lower.end() + 1 < higher.start() or not lower.is_like(higher))
+}
+
+// Whether no range is empty, and they ascend without overlapping and couldn't be joined into fewer.
+pub spec fn is_tidy_list<Range: Span>(ranges: [Range]) -> Bool {
+  (every range in ranges { range.start() <= range.end() })
+    and every at in 1..ranges.size { precedes(ranges[at - 1], ranges[at]) }
 }
 
 // Whether all the hashes in the move's range have the two different owners that it names.
@@ -139,29 +186,6 @@ pub spec fn is_true_move<Node: Ordered + Key + Copy + Owned, K>(
       before.owner_at(hash) == move.from and after.owner_at(hash) == move.to
     }
   }
-}
-
-pub spec fn is_covered<Node>(moves: [Move<Node>], hash: u64) -> Bool {
-  any move in moves { move.first <= hash <= move.last }
-}
-
-// Whether the moves are in ascending order, don't overlap, and couldn't be joined into fewer.
-pub spec fn are_tidy<Node: Equal>(moves: [Move<Node>]) -> Bool {
-  every at in 1..moves.size {
-    (earlier, later) = (moves[at - 1], moves[at])
-    earlier.last < later.first
-      and (earlier.last + 1 < later.first or earlier.from != later.from or earlier.to != later.to)
-  }
-}
-
-// Whether the ranges are in ascending order, and none is empty or touches the next.
-pub spec fn are_apart(ranges: [HashRange]) -> Bool {
-  (every range in ranges { range.first <= range.last })
-    and every at in 1..ranges.size { ranges[at - 1].last + 1 < ranges[at].first }
-}
-
-pub spec fn has_hash(ranges: [HashRange], hash: u64) -> Bool {
-  any range in ranges { range.first <= hash <= range.last }
 }
 
 // Whether all the hashes in the change's range have the two different lists that it names.
@@ -178,31 +202,6 @@ pub spec fn is_true_change<Node: Ordered + Key + Copy + Owned, K>(
         and after.replica_list(hash, new_count) == change.to
     }
   }
-}
-
-pub spec fn has_change<Node>(changes: [ReplicaChange<Node>], hash: u64) -> Bool {
-  any change in changes { change.first <= hash <= change.last }
-}
-
-// Whether one change ends before another starts, and couldn't be joined to it.
-pub spec fn is_change_before<Node: Equal>(
-  lower: ReplicaChange<Node>,
-  higher: ReplicaChange<Node>,
-) -> Bool {
-  lower.last < higher.first
-    and (lower.last + 1 < higher.first or lower.from != higher.from or lower.to != higher.to)
-}
-
-// Whether the fetches are in ascending order, don't overlap, and couldn't be joined into fewer.
-pub spec fn are_tidy_fetches<Node: Equal>(fetches: [Fetch<Node>]) -> Bool {
-  (every fetch in fetches { fetch.first <= fetch.last }) and every at in 1..fetches.size {
-    (lower, higher) = (fetches[at - 1], fetches[at])
-    lower.last < higher.first and (lower.last + 1 < higher.first or lower.sources != higher.sources)
-  }
-}
-
-pub spec fn has_fetch<Node>(fetches: [Fetch<Node>], hash: u64) -> Bool {
-  any fetch in fetches { fetch.first <= hash <= fetch.last }
 }
 
 // Whether each fetch that has the hash names these sources.
@@ -231,7 +230,7 @@ pub spec fn Ring.are_fetches_at(
   from: [Node],
   to: [Node],
 ) -> Bool {
-  has_fetch(work.ranges, hash) == (to.has(work.node) and not from.has(work.node))
+  any_covers(work.ranges, hash) == (to.has(work.node) and not from.has(work.node))
     and fetches_from(work.ranges, hash, @sources_for(from))
 }
 
@@ -242,7 +241,7 @@ pub spec fn are_drops_at<Node: Equal>(
   from: [Node],
   to: [Node],
 ) -> Bool {
-  has_hash(work.ranges, hash) == (from.has(work.node) and not to.has(work.node))
+  any_covers(work.ranges, hash) == (from.has(work.node) and not to.has(work.node))
 }
 
 // Whether the nodes are in ascending order, and each has something to do.

@@ -103,7 +103,7 @@ proof fn has_next<Node: Ordered + Key + Copy + Owned, K>(
     pigeonhole(ring.members, member => member.node, skipped)
   }
 
-  prove every rank in 0..ring.members.size { lists(ring.points, rank, 0) }
+  prove every rank in 0..ring.members.size { includes_point(ring.points, rank, 0) }
   at = nearest(ring, hash, skipped, ring.points.size)
   prove at is not none
   if at is some(found) {

@@ -34,11 +34,11 @@ spec fn adds_fetch<Node: Equal>(
   sources: [Node],
 ) -> Bool {
   opaque
-  if are_tidy_fetches(was) and first <= last and every fetch in was { fetch.last < first } {
-    are_tidy_fetches(now)
+  if is_tidy_list(was) and first <= last and every fetch in was { fetch.last < first } {
+    is_tidy_list(now)
       and (every fetch in now { fetch.last <= last })
       and (every hash: u64 {
-        has_fetch(now, hash) == (has_fetch(was, hash) or first <= hash <= last)
+        any_covers(now, hash) == (any_covers(was, hash) or first <= hash <= last)
       })
       and every fetch in now {
         every hash: u64 {
@@ -59,9 +59,9 @@ spec fn adds_fetch<Node: Equal>(
 // Whether `now` is `was` with one more range, given that it's above all the others.
 spec fn adds_range(was: [HashRange], now: [HashRange], first: u64, last: u64) -> Bool {
   opaque
-  if are_apart(was) and first <= last and every range in was { range.last < first } {
-    are_apart(now) and (every range in now { range.last <= last }) and every hash: u64 {
-      has_hash(now, hash) == (has_hash(was, hash) or first <= hash <= last)
+  if is_tidy_list(was) and first <= last and every range in was { range.last < first } {
+    is_tidy_list(now) and (every range in now { range.last <= last }) and every hash: u64 {
+      any_covers(now, hash) == (any_covers(was, hash) or first <= hash <= last)
     }
   }
 }
@@ -127,8 +127,8 @@ spec fn is_work_below<Node: Ordered + Key + Copy + Owned, K>(
   end: Int,
 ) -> Bool {
   opaque
-  are_tidy_fetches(work.fetches)
-    and are_apart(work.drops)
+  is_tidy_list(work.fetches)
+    and is_tidy_list(work.drops)
     and (every fetch in work.fetches { fetch.last < end })
     and (every range in work.drops { range.last < end })
     and every hash: u64 {
@@ -150,7 +150,7 @@ spec fn is_whole_work<Node: Ordered + Key + Copy + Owned, K>(
   new_count: Count,
   work: Share<Node>,
 ) -> Bool {
-  are_tidy_fetches(work.fetches) and are_apart(work.drops) and every hash: u64 {
+  is_tidy_list(work.fetches) and is_tidy_list(work.drops) and every hash: u64 {
     after.is_work_at(
       work,
       hash,
@@ -163,10 +163,10 @@ spec fn is_whole_work<Node: Ordered + Key + Copy + Owned, K>(
 // Changes are in order, so none has a hash that's between two neighbors, or after the last.
 proof fn no_change_between<Node: Equal>(changes: [ReplicaChange<Node>], done: Int) {
   require 0 <= done <= changes.size, every change in changes { change.first <= change.last }
-  require every at in 1..changes.size { is_change_before(changes[at - 1], changes[at]) }
+  require every at in 1..changes.size { precedes(changes[at - 1], changes[at]) }
   claim every hash: u64 {
     if end_of(changes, done) <= hash and (done == changes.size or hash < changes[done].first) {
-      not has_change(changes, hash)
+      not any_covers(changes, hash)
     }
   }
 }

@@ -136,7 +136,7 @@ proof fn full_lap_meets_all<Node: Ordered + Key + Copy + Owned, K>(
     ranks.size >= ring.members.size
   } by {
     // A member's weight is positive, so it has a point numbered 0.
-    prove every rank in 0..ring.members.size { lists(ring.points, rank, 0) }
+    prove every rank in 0..ring.members.size { includes_point(ring.points, rank, 0) }
     pigeonhole(range_list(0, ring.members.size), rank => rank, ranks.map(rank => Int(rank)))
   }
 }
