@@ -31,3 +31,15 @@ pub spec fn is_change_before<Node: Equal>(
 ) -> Bool {
   precedes(lower, higher)
 }
+
+pub spec fn Ring.sources_for(self, old_list: [Node]) -> [Node] { ordered_sources(old_list, self) }
+
+pub spec fn Ring.are_fetches_at(
+  self,
+  work: Work<Node, Fetch<Node>>,
+  hash: u64,
+  from: [Node],
+  to: [Node],
+) -> Bool {
+  are_fetches_at(work, hash, from, to, self)
+}

@@ -35,9 +35,6 @@ NoCopyLeft is Shown {
   }
 }
 
-// A stage that's still being worked out.
-type Draft<Node: Key + Copy + Owned, Range> = Map<Node, Work<Node, Range>>
-
 // Returns the plan that takes a store from `count` replicas on this ring to `other_count` on the
 // other. If both errors apply, it fails with DifferentKeyHash.
 //
@@ -61,7 +58,7 @@ pub fn Ring.plan_to(self, other: Ring<Node, K>, count: Count, other_count: Count
   claim if succeeds {
     every hash: u64 {
       (from, to) = (@replica_list(hash, count), other.replica_list(hash, other_count))
-      (every work in result.fetches { other.are_fetches_at(work, hash, from, to) })
+      (every work in result.fetches { are_fetches_at(work, hash, from, to, other) })
         and every node in to { from.has(node) or has_work(result.fetches, node) }
     }
   }
@@ -82,106 +79,89 @@ pub fn Ring.plan_to(self, other: Ring<Node, K>, count: Count, other_count: Count
   if @keeps_copies(count) and not other.keeps_copies(other_count) { fail NoCopyLeft {} }
 
   changes = @changes_to(other, count, other_count)
-  var fetches = Draft<Node, Fetch<Node>>(), drops = Draft<Node, HashRange>()
-  for at, change in changes {
-    invariant is_keyed(fetches) and is_keyed(drops)
-    invariant every node: Node {
-      is_work_below(
-        self,
-        other,
-        count,
-        other_count,
-        share_of(fetches, drops, node),
-        end_of(changes, at),
-      )
-    }
-
-    spec earlier_fetches = fetches
-    spec earlier_drops = drops
-    other.add_fetches(edit fetches, change)
-    add_drops(edit drops, change)
-    prove change.from == @replica_list(change.first, count) and are_distinct(change.from)
-    prove change.to == other.replica_list(change.first, other_count) and are_distinct(change.to)
-    proof no_change_between(changes, at)
-    prove every node: Node {
-      is_work_below(
-        self,
-        other,
-        count,
-        other_count,
-        share_of(fetches, drops, node),
-        change.last + 1,
-      )
-    } by {
-      (was, now) = (share_of(earlier_fetches, earlier_drops, node), share_of(fetches, drops, node))
-      one_more_change(self, other, count, other_count, change, end_of(changes, at), was, now)
-    }
-  }
-
-  proof no_change_between(changes, changes.size)
-  prove every node: Node {
-    is_whole_work(self, other, count, other_count, share_of(fetches, drops, node))
-  } by {
-    end = end_of(changes, changes.size)
-    no_more_changes(self, other, count, other_count, end, share_of(fetches, drops, node))
-  }
-
-  prove every hash: u64 {
-    (from, to) = (@replica_list(hash, count), other.replica_list(hash, other_count))
-    (every node in to { from.has(node) or fetches.has(node) })
-      and every node in from { to.has(node) or drops.has(node) }
-  }
-
-  Plan { fetches: in_node_order(fetches), drops: in_node_order(drops) }
+  plan = plan_for(changes, other)
+  proof plan_suits_rings(self, other, count, other_count, changes, plan)
+  plan
 }
 
 // Whether the replica lists have any nodes. Either all of them do, or none does.
 fn Ring.keeps_copies(self, count: Count) -> Bool { count > 0 and not @members.is_empty() }
 
-// Has each node that's new to the change's list fetch its range. This is the new ring.
-fn Ring.add_fetches(self, edit fetches: Draft<Node, Fetch<Node>>, change: ReplicaChange<Node>) {
-  claim @adds_fetches(old fetches, fetches, change, change.to)
+// A stage that's still being worked out, which has the ranges of each node that has any.
+type Draft<Node: Key + Copy + Owned, Range> = Map<Node, List<Range>>
+
+// Makes both stages in one pass, since there may be millions of changes.
+fn plan_for<Node: Ordered + Key + Copy + Owned, K>(
+  changes: [ReplicaChange<Node>],
+  new_ring: Ring<Node, K>,
+) -> Plan<Node> {
+  claim if are_sound(changes) { is_plan_for(result, changes, new_ring) }
+
+  var fetches = Draft<Node, Fetch<Node>>(), drops = Draft<Node, HashRange>()
+  for at, change in changes {
+    invariant if are_sound(changes) { are_drafts_for(fetches, drops, changes[..at], new_ring) }
+
+    spec earlier = (fetches, drops)
+    add_fetches(edit fetches, change, new_ring)
+    add_drops(edit drops, change)
+    proof if are_sound(changes) {
+      drafts_keep_up(earlier, (fetches, drops), changes, at, new_ring)
+    }
+  }
+
+  Plan { fetches: in_node_order(fetches), drops: in_node_order(drops) }
+}
+
+// Has each node that's new to the change's list fetch its range.
+fn add_fetches<Node: Ordered + Key + Copy + Owned, K>(
+  edit draft: Draft<Node, Fetch<Node>>,
+  change: ReplicaChange<Node>,
+  new_ring: Ring<Node, K>,
+) {
+  claim is_handed_out(old draft, draft, fetch_for(change, new_ring), change.to, change.from)
 
   for at, node in change.to {
-    invariant @adds_fetches(old fetches, fetches, change, change.to[..at])
+    invariant is_handed_out(
+      old draft,
+      draft,
+      fetch_for(change, new_ring),
+      change.to[..at],
+      change.from,
+    )
 
     if change.from.has(node) { continue }
-    edit work = fetches.get_or_insert_by(node, () => Work { node })
-    sources = @members_first(change.from)
-    add_above(edit work.ranges, Fetch { first: change.first, last: change.last, sources })
+    sources = new_ring.members_first(change.from)
+    edit ranges = draft.get_or_insert_by(node, () => [])
+    add_above(edit ranges, Fetch { first: change.first, last: change.last, sources })
   }
 }
 
 // Has each node that's gone from the change's list drop its range.
 fn add_drops<Node: Key + Copy + Owned>(
-  edit drops: Draft<Node, HashRange>,
+  edit draft: Draft<Node, HashRange>,
   change: ReplicaChange<Node>,
 ) {
-  claim adds_drops(old drops, drops, change, change.from)
+  claim is_handed_out(old draft, draft, drop_for(change), change.from, change.to)
 
   for at, node in change.from {
-    invariant adds_drops(old drops, drops, change, change.from[..at])
+    invariant is_handed_out(old draft, draft, drop_for(change), change.from[..at], change.to)
 
     if change.to.has(node) { continue }
-    edit work = drops.get_or_insert_by(node, () => Work { node })
-    add_above(edit work.ranges, HashRange { first: change.first, last: change.last })
+    edit ranges = draft.get_or_insert_by(node, () => [])
+    add_above(edit ranges, HashRange { first: change.first, last: change.last })
   }
 }
 
 fn in_node_order<Node: Ordered + Key + Copy + Owned, Range: Copy + Owned>(
   draft: Draft<Node, Range>,
 ) -> List<Work<Node, Range>> {
-  claim if is_keyed(draft) {
-    is_stage(result) and every work in result { identical(work, work_of(draft, work.node)) }
+  claim if has_no_idle_node(draft) { is_stage(result) }
+  claim every work in result { identical(work.ranges, ranges_of(draft, work.node)) }
+  claim every node: Node {
+    if draft.has(node) { has_work(result, node) }
   }
 
-  claim if is_keyed(draft) {
-    every node: Node {
-      if draft.has(node) { has_work(result, node) }
-    }
-  }
-
-  var stage = draft.values()
+  var stage = draft.map((node, ranges) => Work { node, ranges })
   prove is_strict_weak_order(stage, (a, b) => a.node < b.node)
   stage.sort_with((a, b) => a.node < b.node)
   stage
@@ -189,7 +169,7 @@ fn in_node_order<Node: Ordered + Key + Copy + Owned, Range: Copy + Owned>(
 
 // Returns the nodes that are on this ring and then the rest, each in the order that they had.
 fn Ring.members_first(self, nodes: [Node]) -> List<Node> {
-  claim result == @sources_for(nodes)
+  claim result == ordered_sources(nodes, self)
 
   nodes.filter(node => @weight(node) > 0) + nodes.filter(node => @weight(node) == 0)
 }

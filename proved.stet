@@ -8,7 +8,7 @@ part proofs/stand_ins, proofs/types
 
 import ./hashring {
   Count, Density, Member, Move, Plan, Ring, Weight, differs_only_in, fetches_from, hashes_alike,
-  hashes_keys_alike, joins_no_list,
+  hashes_keys_alike, joins_no_list, ordered_sources,
 }
 
 // However two rings differ, a key moves only off a node that shrank or onto one that grew.
@@ -275,8 +275,11 @@ pub proof fn plan_keeps_a_copy<Node: Ordered + Key + Copy + Owned, K>(
       and after.replicas_at(hash, new_count) returns due
       and not had.is_empty() {
     prove not due.is_empty()
-    prove after.sources_for(had).has(had[0])
-    prove every work in plan.fetches { fetches_from(work.ranges, hash, after.sources_for(had)) }
+    prove ordered_sources(had, after).has(had[0])
+    prove every work in plan.fetches {
+      fetches_from(work.ranges, hash, ordered_sources(had, after))
+    }
+
     prove ends_with_copy(plan, hash, had, due[0])
   }
 }

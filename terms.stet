@@ -211,27 +211,34 @@ pub spec fn fetches_from<Node: Equal>(fetches: [Fetch<Node>], hash: u64, sources
   }
 }
 
-// The sources for a range that had this replica list, if this is the new ring.
-pub spec fn Ring.sources_for(self, old_list: [Node]) -> [Node] {
+// The sources for a range that had this replica list.
+pub spec fn ordered_sources<Node: Ordered + Key + Copy + Owned, K>(
+  old_list: [Node],
+  new_ring: Ring<Node, K>,
+) -> [Node] {
   opaque
 
+  claim result.size == old_list.size
   claim every node: Node { result.has(node) == old_list.has(node) }
-  claim every at in 1..result.size { @weight(result[at - 1]) > 0 or @weight(result[at]) == 0 }
+  claim every at in 1..result.size {
+    new_ring.weight(result[at - 1]) > 0 or new_ring.weight(result[at]) == 0
+  }
 
-  old_list.filter(node => @weight(node) > 0) + old_list.filter(node => @weight(node) == 0)
+  old_list.filter(node => new_ring.weight(node) > 0)
+    + old_list.filter(node => new_ring.weight(node) == 0)
 }
 
 // Whether a node's fetches are right for a hash whose replica list goes from one of these to the
-// other, if this is the new ring.
-pub spec fn Ring.are_fetches_at(
-  self,
+// other.
+pub spec fn are_fetches_at<Node: Ordered + Key + Copy + Owned, K>(
   work: Work<Node, Fetch<Node>>,
   hash: u64,
   from: [Node],
   to: [Node],
+  new_ring: Ring<Node, K>,
 ) -> Bool {
   any_covers(work.ranges, hash) == (to.has(work.node) and not from.has(work.node))
-    and fetches_from(work.ranges, hash, @sources_for(from))
+    and fetches_from(work.ranges, hash, ordered_sources(from, new_ring))
 }
 
 // The same, for its drops.
