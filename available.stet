@@ -40,9 +40,9 @@ pub fn Ring.available_replicas_at(self, hash: u64, count: Count, down: [Node]) -
 
   // Asking for no more nodes than are up lets the walk stop before it has made a whole lap.
   wanted = min(count, @members.size - skipped)
-  ranks = next_ranks_past(@points, hash, skipped + wanted, down_ranks)
+  ranks = next_ranks(@points, hash, skipped + wanted, down_ranks)
   nodes = ranks[skipped..].map(rank => @members[rank].node)
-  proof walk_gives_available(self, hash, down, ranks, skipped, nodes)
+  proof walk_gives_next_nodes(self, hash, down, ranks, skipped, nodes)
   proof full_lap_meets_all(self, ranks)
   nodes
 }

@@ -24,7 +24,7 @@ import ./members {
 }
 import ./points {
   Point, arc_end, arc_of, arc_rank, binary_digits, distance, is_ascending, is_met_first, is_walk,
-  is_walk_past, next_ranks, next_ranks_past, scan_to_arc,
+  next_ranks, scan_to_arc,
 }
 import ./sweep { Sweep }
 
@@ -221,7 +221,7 @@ pub fn Ring.replicas_at(self, hash: u64, count: Count) -> List<Node> {
   // Asking for no more nodes than there are lets the walk stop before it has made a whole lap.
   ranks = next_ranks(@points, hash, min(count, @members.size))
   nodes = ranks.map(rank => @members[rank].node)
-  proof walk_gives_replicas(self, hash, ranks, nodes)
+  proof walk_gives_next_nodes(self, hash, [], ranks, 0, nodes)
   proof full_lap_meets_all(self, ranks)
   proof only_replica_list(self, hash, count, nodes)
   nodes

@@ -33,17 +33,9 @@ pub spec fn is_met_first(points: [Point], hash: u64, point: Point, skipped: [u32
   }
 }
 
-// Whether each of these ranks is the next different one that a walk from the hash meets.
-pub spec fn is_walk(points: [Point], hash: u64, ranks: [u32]) -> Bool {
-  every at, rank in ranks {
-    any point in points {
-      point.rank == rank and is_met_first(points, hash, point, ranks[..at])
-    }
-  }
-}
-
-// The same, for a walk that skips the first few of the ranks.
-pub spec fn is_walk_past(points: [Point], hash: u64, ranks: [u32], skipped: Int) -> Bool {
+// Whether each of these ranks is the next different one that a walk from the hash meets, apart from
+// the first few, which it skips.
+pub spec fn is_walk(points: [Point], hash: u64, ranks: [u32], skipped: Int) -> Bool {
   every at, rank in ranks {
     at < skipped or any point in points {
       point.rank == rank and is_met_first(points, hash, point, ranks[..at])
@@ -110,29 +102,18 @@ pub fn arc_rank(points: [Point], arc: Size) -> u32? {
 
 // Walks onward from the hash, and returns the first `count` different ranks that it meets. It
 // returns fewer if a whole lap doesn't have that many.
-pub fn next_ranks(points: [Point], hash: u64, count: Size) -> List<u32> {
-  claim if is_ascending(points) { is_walk(points, hash, result) }
-  claim result.size <= count
-  claim result.size == count or every point in points { result.has(point.rank) }
-  claim before meet(met, _) { met.size < count }
-  claim meet.calls.size <= points.size
-  claim is_before.calls.size <= binary_digits(points.size)
-
-  next_ranks_past(points, hash, count, Set())
-}
-
-// The same, but the skipped ranks count as met already. They come first in the result, and are part
-// of the count.
-pub fn next_ranks_past(
+//
+// The skipped ranks count as met already. They come first in the result, and are part of the count.
+pub fn next_ranks(
   points: [Point],
   hash: u64,
   count: Size,
-  take skipped: Set<u32>,
+  take skipped: Set<u32> = Set(),
 ) -> List<u32> {
   spec known = (old skipped).keys()
 
   claim result.size >= known.size and result[..known.size] == known
-  claim if is_ascending(points) { is_walk_past(points, hash, result, known.size) }
+  claim if is_ascending(points) { is_walk(points, hash, result, known.size) }
   claim result.size <= max(count, known.size)
   claim result.size >= count or every point in points { result.has(point.rank) }
   claim before meet(met, _) { met.size < count }
@@ -145,7 +126,7 @@ pub fn next_ranks_past(
     invariant known.size <= ranks.size <= max(count, known.size)
     invariant ranks.keys()[..known.size] == known
     invariant meet.calls.size <= step
-    invariant if is_ascending(points) { is_walk_past(points, hash, ranks.keys(), known.size) }
+    invariant if is_ascending(points) { is_walk(points, hash, ranks.keys(), known.size) }
     invariant every passed, point in points {
       if start <= passed < start + step or passed < start + step - points.size {
         ranks.has(point.rank)

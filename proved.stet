@@ -49,46 +49,7 @@ pub proof fn same_weights_same_replicas<Node: Ordered + Key + Copy + Owned, K>(
 
   same_weights_same_members(a, b)
   if a.replicas(key, count) returns ours and b.replicas(key, count) returns theirs {
-    one_walk_from_a_hash(a, b, a.hash_of(key), ours, theirs)
-  }
-}
-
-// This and the next lemma are steps in the proof above.
-proof fn same_weights_same_members<Node: Ordered + Key + Copy + Owned, K>(
-  a: Ring<Node, K>,
-  b: Ring<Node, K>,
-) {
-  require every node: Node { a.weight(node) == b.weight(node) }
-  claim a.members == b.members
-
-  prove every member in a.members {
-    a.weight(member.node) == member.weight and b.members.has(member)
-  }
-
-  prove every member in b.members {
-    b.weight(member.node) == member.weight and a.members.has(member)
-  }
-
-  same_members_sorted(a.members, b.members, (x, y) => x.node < y.node)
-}
-
-proof fn one_walk_from_a_hash<Node: Ordered + Key + Copy + Owned, K>(
-  a: Ring<Node, K>,
-  b: Ring<Node, K>,
-  hash: u64,
-  ours: [Node],
-  theirs: [Node],
-) {
-  require hashes_alike(a, b), every node: Node { a.weight(node) == b.weight(node) }
-  require every at, node in ours { a.is_next(hash, node, ours[..at]) }
-  require every at, node in theirs { b.is_next(hash, node, theirs[..at]) }
-  require ours.size == theirs.size
-  decreases ours.size
-  claim ours == theirs
-
-  if ours.size > 0 {
-    last = ours.size - 1
-    one_walk_from_a_hash(a, b, hash, ours[..last], theirs[..last])
+    one_walk_from_a_hash(a, b, a.hash_of(key), [], [], ours, theirs)
   }
 }
 
@@ -160,7 +121,7 @@ pub proof fn same_down_nodes_same_answer<Node: Ordered + Key + Copy + Owned, K>(
 
   if ring.available_replicas(key, count, down) returns ours
       and ring.available_replicas(key, count, other_down) returns theirs {
-    one_walk_past_the_same_nodes(ring, ring.hash_of(key), down, other_down, ours, theirs)
+    one_walk_from_a_hash(ring, ring, ring.hash_of(key), down, other_down, ours, theirs)
   }
 }
 

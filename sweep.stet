@@ -34,7 +34,7 @@ pub fn Sweep.back_to(edit self, points: [Point], hash: u64) -> u64 {
   claim result <= hash and @arc <= old @arc and @ranks.size == (old @ranks).size
   claim if (old self).can_reach(points, hash) {
     @can_reach(points, hash) and every each: u64 {
-      if result <= each <= hash { is_walk(points, each, @ranks) }
+      if result <= each <= hash { is_walk(points, each, @ranks, skipped: 0) }
     }
   }
 
@@ -54,7 +54,9 @@ pub fn Sweep.back_to(edit self, points: [Point], hash: u64) -> u64 {
 
   first = if @arc == 0 { 0 } else { points[@arc - 1].hash + 1 }
   prove every each: u64 {
-    if @can_reach(points, hash) and first <= each <= hash { is_walk(points, each, @ranks) }
+    if @can_reach(points, hash) and first <= each <= hash {
+      is_walk(points, each, @ranks, skipped: 0)
+    }
   } by {
     arc_gives_walk(points, @arc, each, @ranks)
   }

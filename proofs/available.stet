@@ -24,37 +24,3 @@ proof fn ranks_count_members<Node: Ordered + Key + Copy + Owned, K>(
   pigeonhole(ranks, rank => ring.members[rank], named)
   pigeonhole(named, member => member.node, ranks.map(rank => ring.members[rank].node))
 }
-
-proof fn walk_gives_available<Node: Ordered + Key + Copy + Owned, K>(
-  ring: Ring<Node, K>,
-  hash: u64,
-  down: [Node],
-  ranks: [u32],
-  skipped: Int,
-  nodes: [Node],
-) {
-  require 0 <= skipped <= ranks.size, is_walk_past(ring.points, hash, ranks, skipped)
-  require ring.are_ranks_among(ranks[..skipped], down), ring.are_ranks_of(ranks[skipped..], nodes)
-  claim every at, node in nodes { ring.is_next(hash, node, down + nodes[..at]) } by {
-    met = ranks[..skipped + at]
-    prove ring.are_ranks_among(met, down + nodes[..at])
-    if ring.points.first_where(
-      point => point.rank == ranks[skipped + at] and is_met_first(ring.points, hash, point, met)
-    ) is some(point) {
-      first_point_gives_next_of_rest(ring, hash, point, met, down + nodes[..at])
-    }
-  }
-}
-
-proof fn first_point_gives_next_of_rest<Node: Ordered + Key + Copy + Owned, K>(
-  ring: Ring<Node, K>,
-  hash: u64,
-  point: Point,
-  ranks: [u32],
-  nodes: [Node],
-) {
-  require is_met_first(ring.points, hash, point, ranks), ring.are_ranks_among(ranks, nodes)
-  claim point.rank < ring.members.size and ring.is_next(hash, ring.members[point.rank].node, nodes)
-
-  prove ring.is_next_point(hash, ring.members[point.rank].node, point.number, nodes)
-}

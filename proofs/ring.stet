@@ -10,33 +10,31 @@ proof fn first_point_gives_next_node<Node: Ordered + Key + Copy + Owned, K>(
   ranks: [u32],
   nodes: [Node],
 ) {
-  require is_met_first(ring.points, hash, point, ranks)
-  require ranks.size == nodes.size
-  require every at, rank in ranks {
-    rank < ring.members.size and nodes[at] == ring.members[rank].node
-  }
-
+  require is_met_first(ring.points, hash, point, ranks), ring.are_ranks_among(ranks, nodes)
   claim point.rank < ring.members.size and ring.is_next(hash, ring.members[point.rank].node, nodes)
 
   prove ring.is_next_point(hash, ring.members[point.rank].node, point.number, nodes)
 }
 
-proof fn walk_gives_replicas<Node: Ordered + Key + Copy + Owned, K>(
+// A walk that starts by skipping the ranks of the down nodes meets the others in order. For a
+// replica list, none is down.
+proof fn walk_gives_next_nodes<Node: Ordered + Key + Copy + Owned, K>(
   ring: Ring<Node, K>,
   hash: u64,
+  down: [Node],
   ranks: [u32],
+  skipped: Int,
   nodes: [Node],
 ) {
-  require is_walk(ring.points, hash, ranks), ranks.size == nodes.size
-  require every at, rank in ranks {
-    rank < ring.members.size and nodes[at] == ring.members[rank].node
-  }
-
-  claim every at, node in nodes { ring.is_next(hash, node, nodes[..at]) } by {
+  require 0 <= skipped <= ranks.size, is_walk(ring.points, hash, ranks, skipped)
+  require ring.are_ranks_among(ranks[..skipped], down), ring.are_ranks_of(ranks[skipped..], nodes)
+  claim every at, node in nodes { ring.is_next(hash, node, down + nodes[..at]) } by {
+    met = ranks[..skipped + at]
+    prove ring.are_ranks_among(met, down + nodes[..at])
     if ring.points.first_where(
-      point => point.rank == ranks[at] and is_met_first(ring.points, hash, point, ranks[..at])
+      point => point.rank == ranks[skipped + at] and is_met_first(ring.points, hash, point, met)
     ) is some(point) {
-      first_point_gives_next_node(ring, hash, point, ranks[..at], nodes[..at])
+      first_point_gives_next_node(ring, hash, point, met, down + nodes[..at])
     }
   }
 }
@@ -81,12 +79,12 @@ proof fn walk_gives_list<Node: Ordered + Key + Copy + Owned, K>(
   count: Count,
   ranks: [u32],
 ) {
-  require is_walk(ring.points, hash, ranks), ranks.size == min(count, ring.members.size)
+  require is_walk(ring.points, hash, ranks, skipped: 0), ranks.size == min(count, ring.members.size)
   require every rank in ranks { rank < ring.members.size }
   claim ring.are_ranks_of(ranks, ring.replica_list(hash, count))
 
   nodes = ranks.map(rank => ring.members[rank].node)
-  walk_gives_replicas(ring, hash, ranks, nodes)
+  walk_gives_next_nodes(ring, hash, [], ranks, 0, nodes)
   only_replica_list(ring, hash, count, nodes)
 }
 
@@ -100,7 +98,7 @@ proof fn one_list_throughout<Node: Ordered + Key + Copy + Owned, K>(
 ) {
   require first <= last, ranks.size == min(count, ring.members.size)
   require every hash: u64 {
-    if first <= hash <= last { is_walk(ring.points, hash, ranks) }
+    if first <= hash <= last { is_walk(ring.points, hash, ranks, skipped: 0) }
   }
 
   claim ring.are_ranks_of(ranks, ring.replica_list(last, count))
@@ -112,7 +110,7 @@ proof fn one_list_throughout<Node: Ordered + Key + Copy + Owned, K>(
     walk_gives_list(ring, hash, count, ranks)
   }
 
-  prove is_walk(ring.points, last, ranks)
+  prove is_walk(ring.points, last, ranks, skipped: 0)
 }
 
 spec fn Ring.are_ranks_of(self, ranks: [u32], nodes: [Node]) -> Bool {

@@ -84,25 +84,29 @@ proof fn same_walk_if_all_up<Node: Ordered + Key + Copy + Owned, K>(
   }
 }
 
-proof fn one_walk_past_the_same_nodes<Node: Ordered + Key + Copy + Owned, K>(
-  ring: Ring<Node, K>,
+// Rings with the same weights give the same walk, if the same members are down.
+proof fn one_walk_from_a_hash<Node: Ordered + Key + Copy + Owned, K>(
+  a: Ring<Node, K>,
+  b: Ring<Node, K>,
   hash: u64,
   down: [Node],
   other_down: [Node],
   ours: [Node],
   theirs: [Node],
 ) {
-  require every member in ring.members { down.has(member.node) == other_down.has(member.node) }
-  require are_next_up(ring, hash, down, ours), are_next_up(ring, hash, other_down, theirs)
+  require hashes_alike(a, b), every node: Node { a.weight(node) == b.weight(node) }
+  require every member in a.members { down.has(member.node) == other_down.has(member.node) }
+  require are_next_up(a, hash, down, ours), are_next_up(b, hash, other_down, theirs)
   require ours.size == theirs.size
   decreases ours.size
   claim ours == theirs
 
   if ours.size > 0 {
     last = ours.size - 1
-    one_walk_past_the_same_nodes(ring, hash, down, other_down, ours[..last], theirs[..last])
+    one_walk_from_a_hash(a, b, hash, down, other_down, ours[..last], theirs[..last])
+    prove a.is_next(hash, theirs[last], other_down + theirs[..last])
     one_is_skipped(
-      ring,
+      a,
       hash,
       ours[last],
       down + ours[..last],
@@ -110,4 +114,22 @@ proof fn one_walk_past_the_same_nodes<Node: Ordered + Key + Copy + Owned, K>(
       other_down + theirs[..last],
     )
   }
+}
+
+proof fn same_weights_same_members<Node: Ordered + Key + Copy + Owned, K>(
+  a: Ring<Node, K>,
+  b: Ring<Node, K>,
+) {
+  require every node: Node { a.weight(node) == b.weight(node) }
+  claim a.members == b.members
+
+  prove every member in a.members {
+    a.weight(member.node) == member.weight and b.members.has(member)
+  }
+
+  prove every member in b.members {
+    b.weight(member.node) == member.weight and a.members.has(member)
+  }
+
+  same_members_sorted(a.members, b.members, (x, y) => x.node < y.node)
 }

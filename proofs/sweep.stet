@@ -41,7 +41,7 @@ spec fn with_first(ranks: [u32], rank: u32) -> [u32] {
 
 proof fn arc_gives_walk(points: [Point], arc: Int, hash: u64, ranks: [u32]) {
   require is_ascending(points), is_arc_of(points, hash, arc), is_walk_from(points, arc, ranks)
-  claim is_walk(points, hash, ranks)
+  claim is_walk(points, hash, ranks, skipped: 0)
 }
 
 proof fn one_arc_back(points: [Point], arc: Int, later: [u32], ranks: [u32]) {
