@@ -14,10 +14,11 @@ part moves
 part plan
 part ranges
 part terms
-part proofs/available
-part proofs/lists
+part proofs/int_hashes
 part proofs/plan
-part proofs/ring
+part proofs/replica_list
+part proofs/walk
+part proofs/weight_change
 
 import ./members {
   gives_weight, in_order, is_membership, rank_of, repeats_a_node, weight_of, with_weight,

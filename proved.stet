@@ -4,7 +4,7 @@
 // A generic law is proved only for the types that it's used with, so add each new one to
 // use_every_law, in proofs/types.stet.
 
-part proofs/stand_ins, proofs/types
+part proofs/laws, proofs/types
 
 import ./hashring {
   Count, Density, Member, Move, Plan, Ring, Weight, differs_only_in, fetches_from, hashes_alike,

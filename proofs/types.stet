@@ -55,7 +55,7 @@ fn use_every_law<Node: Ordered + Key + Copy + Owned, K>(take inputs: Inputs<Node
 }
 
 // A proof covers the hash functions that the program stores. These look their answers up in tables,
-// and so can give any hashes at all. Those for Int are in proofs/ring.stet.
+// and so can give any hashes at all. Those for Int are in proofs/int_hashes.stet.
 pub fn text_ring(
   key_hashes: Map<Text, u64>,
   point_hashes: Map<Text, Map<u32, u64>>,

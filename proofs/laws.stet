@@ -1,4 +1,4 @@
-// Steps in the proofs of the laws about nodes that are down.
+// Steps in the proofs of the laws in proved.stet.
 
 part of proved
 
