@@ -159,9 +159,9 @@ pub fn Ring.set_members(edit self, listed: [Member<Node>]) fails RepeatedNode | 
   }
 
   next = in_order(listed) else fail RepeatedNode {}
+  if next == @members { return }
   if not has_room(next, @density) { fail TooManyPoints {} }
-  if next != @members { @points = @points_for(next) }
-  @members = next
+  (@points, @members) = (@points_for(next), next)
 }
 
 // Returns the key's position on the ring.
