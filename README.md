@@ -1,10 +1,19 @@
 # hashring
-A consistent hash ring for Stet programs. It assigns keys to weighted nodes, lists each key's
-replicas, and reports exactly which ranges of hashes change owner when nodes join, leave or change
-weight. For a store that keeps several copies, it plans what each node must fetch and may drop. Use
-it to place a cache's entries on servers, or to divide sites among a crawler's workers.
+This package is a consistent hash ring for Stet programs. It shares keys among a changing set of
+weighted nodes, and moves few of them when a node joins, leaves or changes weight. Use it to place a
+cache's entries on servers, or to divide sites among a crawler's workers. For a store that keeps
+several copies of each key, it also plans what each node must fetch and may drop.
 
-Add it to your project with `stet add DIR local/hashring`, where DIR is this folder.
+## Getting started
+Make a project and add the package to it, where DIR is this folder.
+
+```sh
+stet new trial tool empty
+cd trial
+stet add DIR local/hashring
+```
+
+Save this as src/main.stet, and run it with `stet run`. It prints the three lines in its comments.
 
 ```stet
 import local/hashring { Member, Ring }
@@ -43,35 +52,21 @@ fn hash_point_32(server: Str, number: u32) -> u64 { xxh.xxh64(server, seed: numb
 That changes the owners of keys that you've already stored. The key hash stays the same, so you can
 move them by a plan from the old ring to the new one.
 
-demo/main.stet is a longer example, which counts the entries that move when a server joins.
+For a longer example, run `stet run demo/main.stet` in this folder. It counts the entries that move
+when a server joins a cache.
 
-## When a node is down
-If a node is only down for a while, leave the ring as it is, and name that node in the lookup. On
-the ring above, before cedar is removed:
+## When nodes join or leave
+`moves_to` only tells you about owners. If you keep several copies of each key, ask for a plan, as
+in `before.plan_to(ring, 3, 3)` for three copies before the change and three after it.
 
-```stet
-down: List<Text> = ["cedar"]
-Console.print(ring.replicas("user:42", 2).join(", "))  // cedar, birch
-Console.print(ring.available_replicas("user:42", 2, down).join(", "))  // birch, amber
-Console.print(ring.available_replicas("user:42", 1, down).first() else "nobody")  // birch
-```
+**A plan has two stages: its `fetches`, and then its `drops`.** The nodes of one stage can work at
+the same time, but every fetch has to finish before any drop starts, since the node that drops a
+range may be another's only live source for it.
 
-**A stand-in doesn't have the key's data until you copy it there.** Here amber is one. The replicas
-that are up come first and the stand-ins after them, so if every replica is down, no node in the
-answer has the data. A node is a stand-in if it isn't in `replicas` for the count that you store.
+**No plan drops a key's last copy,** if each key starts on its replicas. If the old ring keeps any
+copies, a plan to an empty ring or to a count of 0 fails with `NoCopyLeft`.
 
-**A node that returns lacks what was written while it was down,** until you hand those keys back, as
-"Handing keys back" shows below.
-
-## Carrying out a join
-`moves_to` only tells you about owners. If you keep several copies of each key, ask for a plan.
-
-```stet
-before = copy ring
-ring.set_weight("elder", 1)
-store["elder"] = Map()
-carry_out(edit store, before.plan_to(ring, 3, 3))  // Three copies before, and three after.
-```
+This is how demo/store.stet carries out a plan. To see it do so, run `stet run demo/join.stet`.
 
 ```stet
 // The keys that each server has, by hash. A key's version stands in for its data. It starts at 1,
@@ -101,28 +96,22 @@ pub fn carry_out(edit store: Store, plan: Plan<Text>) {
 }
 ```
 
-demo/join.stet is the whole program, with demo/store.stet.
+## When a node is down
+If a node is only down for a while, leave the ring as it is, and name that node in the lookup. In
+the first example, user:42 is kept on cedar and birch. While cedar is down,
+`ring.available_replicas("user:42", 2, ["cedar"])` gives birch and amber, so amber stands in for it.
 
-**A plan has two stages: its `fetches`, and then its `drops`.** The nodes of one stage can work at
-the same time, but every fetch has to finish before any drop starts, since the node that drops a
-range may be another's only live source for it.
+**A stand-in doesn't have the key's data until you copy it there.** The replicas that are up come
+first and the stand-ins after them, so if every replica is down, no node in the answer has the data.
+A node is a stand-in if it isn't in `replicas` for the count that you store.
 
-**No plan drops a key's last copy.** If the old ring keeps any copies, a plan to an empty ring or to
-a count of 0 fails with `NoCopyLeft`.
+**A node that returns lacks what was written while it was down, and a plan assumes that each key is
+on its replicas.** No plan moves a key back from a stand-in, so the stand-in could leave with the
+only copy. Hand those keys back when the node returns, and always before you carry out a plan. Use
+the ring that they were written by, and not the one that you're changing to.
 
-## Handing keys back
-**A plan assumes that each key is on its replicas.** That isn't so once you've written while a node
-was down. No plan moves a key back from a stand-in, so the stand-in could leave with the only copy.
-Hand those keys back when the node returns, and always before you carry out a plan. Use the ring
-that they were written by, and not the one that you're changing to.
-
-```stet
-hand_back(edit store, ring, copies, down: [])
-
-before = copy ring
-ring.remove("cedar")
-carry_out(edit store, before.plan_to(ring, copies, copies))
-```
+The package has no call for that, so this is how demo/store.stet does it. To see an outage, the
+handing back and then a plan, run `stet run demo/outage.stet`.
 
 ```stet
 // Copies each key to its replicas, and clears it from a stand-in once they all have it. `down` is
@@ -141,8 +130,6 @@ pub fn hand_back<K>(edit store: Store, ring: Ring<Text, K>, copies: Int, down: [
   }
 }
 ```
-
-demo/outage.stet is the whole program, with demo/store.stet.
 
 - **Clear a key from a stand-in only once it's copied,** to every replica. If one is still down, the
   key stays where it is, so hand back again when that node returns.
@@ -169,68 +156,62 @@ demo/outage.stet is the whole program, with demo/store.stet.
 | `changes_to(other, count, other_count)` | The ranges whose replica list is different on the other ring, if only in order. Each ring has its own count. It fails as `moves_to` does. |
 | `plan_to(other, count, other_count)` | A `Plan` of what each node fetches, and then of what each drops. It fails as `moves_to` does, or else with `NoCopyLeft` if the old replica lists have nodes and the new ones don't. |
 
-- **Nodes** can be of any ordered type that holds no float, such as Text, Int or a record that says
-  `is Ordered`. When points collide, the least node comes first.
-- **Hash functions** are named functions, and may store arguments, as in `keyed_hash(_, secret)`.
-  Both must spread their results over the same range. Programs that have to agree on owners need
-  the same functions and density, but rings that differ in density or `hash_point` can be compared.
-  `moves_to`, `changes_to` and `plan_to` compare the key hashes' stored arguments with `==`, so
-  a key's hash mustn't depend on what `==` ignores, which includes the order of a stored Map or Set
-  and the sign of a float's zero. If it does, keys that move are left out with no error. If
-  their order matters, store items in a List. A ring whose key hash stores a NaN can't be compared
-  at all, even with its own copy.
-- **A move** has `first`, `last`, `from` and `to`. It includes both ends and never wraps, so a
-  stretch that crosses the top of the ring is two moves. Moves are in ascending order, and those
-  that touch and have the same owners are joined. `from` or `to` is none if that ring is empty.
-- **The other ranges** also have `first`, `last` and `covers(hash)`. They include both ends, never
-  wrap and ascend without overlapping, and those that touch are joined unless their lists differ. A
-  `HashRange` has nothing more. A `ReplicaChange` has the old and new lists, `from` and `to`.
-- **A `Plan`** has two lists of `Work`, each in ascending order of node: `fetches` for the nodes
-  that fetch, and `drops` for those that drop. A node that does both is in both. A `Work` has its
-  `node` and its `ranges`, which are `Fetch`es in the first stage and `HashRange`s in the second.
-  A node fetches a range where it's in the new list and not the old, and drops one where it's in the
-  old list and not the new, so a change of order alone makes no work. A `Fetch` has `sources`, which
-  are all the nodes of the old list, and so may be empty. Those that have left the ring come last,
-  since they may be dead, and each group keeps its old order.
+**Nodes** can be of any ordered type that holds no float, such as Text, Int or a record that says
+`is Ordered`. When points collide, the least node comes first.
+
+**Hash functions** are named functions, and may store arguments, as in `keyed_hash(_, secret)`.
+Programs that have to agree on owners need the same functions and density, but rings that differ in
+density or `hash_point` can be compared.
+
+**A key's hash mustn't depend on what `==` ignores in its stored arguments,** such as the order of a
+Map or a Set, or the sign of a float's zero. If it does, `moves_to`, `changes_to` and `plan_to`
+leave out keys that move, with no error. Store items in a List if their order matters. A ring whose
+key hash stores a NaN can't be compared at all, even with its own copy.
+
+**Every range** has `first`, `last` and `covers(hash)`. It includes both ends and never wraps, so a
+stretch that crosses the top of the ring is two ranges. A list of them ascends without overlapping,
+and those that touch are joined unless their owners or lists differ. A `HashRange` has nothing more.
+A `Move` also has the old and new owners, `from` and `to`, each of which is none if its ring is
+empty. A `ReplicaChange` has the old and new lists under those names.
+
+**A `Plan`'s two stages** are lists of `Work`, in ascending order of node. A `Work` has its `node`
+and its `ranges`, which are `Fetch`es in the first stage and `HashRange`s in the second. A node
+fetches a range where it's in the new list and not the old, and drops one where it's in the old list
+and not the new, so a change of order alone makes no work. A `Fetch` has `sources`, which are all
+the nodes of the old list, and so may be empty. Those that have left the ring come last, since they
+may be dead, and each group keeps its old order.
+
+## Speed and limits
+Finding an owner is a binary search. A change passes over all the points, though it hashes only the
+new ones, and so does a comparison. These rough times are for nodes whose weight is 1, with three
+replicas and one node joining. To measure your own, run `stet build bench/main.stet && tmp/main`.
+
+| Nodes | `owner` | `replicas` | `set_weight` | `moves_to` | `held_by` | `changes_to` | `plan_to` |
+|-:|-:|-:|-:|-:|-:|-:|-:|
+| 100 | 50 ns | 110 ns | 0.4 ms | 0.1 ms | 0.1 ms | 0.2 ms | 0.5 ms |
+| 10,000 | 350 ns | 660 ns | 27 ms | 16 ms | 7 ms | 23 ms | 23 ms |
+
+- **Build a large ring with `set_members`.** It takes about 0.1 s for 10,000 nodes, where adding
+  them one at a time takes over two minutes. Setting an unchanged weight takes about as long as
+  reading it, so a health check can set every weight on each round. If `set_members` changes no
+  weight, it only has to sort your list.
+- **Comparisons slow down on very large rings.** Up to about 10,000 nodes, they and `held_by` take
+  time roughly in proportion to the points, however uneven the weights are. At 100,000 nodes, a
+  comparison's time grows faster than the points do, and one takes about a second.
+- **Those times are for a few replicas.** They grow with the count, and for a plan with its square.
+  If every node holds every key, `held_by` takes 7 s on 10,000 nodes, and a plan takes 9 s and
+  1.1 GB on 300 nodes, or 80 s and 4.4 GB on 600. A large answer costs more too, so planning a third
+  copy on 10,000 nodes, which changes all 1.6 million lists, takes about 2 s and 700 MB.
+- **A lookup is slow if it needs a node whose weight is tiny,** since it may walk most of a lap.
+  With weights of 65,536 and 1, finding the heavy node's stand-in takes 0.5 ms. Each node that's
+  down also adds a search, so a lookup on 10,000 nodes takes about 1 µs with five of them down, and
+  0.5 ms with a third of them down.
+- **Keep weights small,** such as 1, 2 and 4. Each point takes 16 bytes, and a change needs about
+  three times that while it runs, so a join with a weight of 1,000,000 takes about 5 GB. A change
+  fails with `TooManyPoints` only past 2^32 - 1 points in all, which take 64 GiB. Memory may run out
+  first, so a weight that comes from outside needs a limit of your own.
 - **Shares are approximate.** A node with p points is typically off by about 1/√p of its share,
   which is 8% at 160 points.
-- **Keep weights small,** such as 1, 2 and 4, since each point takes 16 bytes, and a change needs
-  about three times that while it runs. One that asks for more than 2^32 - 1 points in all fails
-  with `TooManyPoints`. That many take 64 GiB, so memory may run out first, and a weight that comes
-  from outside needs a limit of your own.
-- **Under `must not panic`,** a program can make every call, if its hash functions can't panic.
-  Stet then proves the package's guards again for that program's types, which can take a minute.
-
-## Speed
-Finding an owner is a binary search. A change passes over all the points, though it hashes only the
-new ones, and so does a comparison. Listing replicas walks until it has enough nodes, which can take
-most of a lap if it needs one whose weight is tiny. These rough times are from bench/main.stet,
-with a weight of 1 for each node.
-
-| Nodes | `owner` | 3 `replicas` | `set_weight` | `moves_to` | `set_members` |
-|-:|-:|-:|-:|-:|-:|
-| 100 | 50 ns | 110 ns | 0.4 ms | 0.1 ms | 0.6 ms |
-| 10,000 | 350 ns | 660 ns | 27 ms | 16 ms | 86 ms |
-
-Setting the weight that a node already has, or 0 for one that's absent, takes about as long as
-reading it, so a health check can set every weight on each round. If `set_members` changes no
-weight, it only has to sort your list.
-
-`available_replicas` adds a binary search for each node that you name, so three replicas with five
-nodes down take about 1 µs on 10,000 nodes. Its walk has to pass the down nodes' points, so it's
-longer if they have most of the weight.
-
-For a few replicas, `held_by`, `changes_to` and `plan_to` take time roughly in proportion to the
-points, however uneven the weights are. These are for three replicas, when one node joins.
-
-| Nodes | `held_by` | `changes_to` | `plan_to` |
-|-:|-:|-:|-:|
-| 100 | 0.1 ms | 0.2 ms | 0.5 ms |
-| 10,000 | 7 ms | 23 ms | 23 ms |
-
-Each range that changes has its own copy of its lists, so a large answer costs more. Planning a
-third copy on 10,000 nodes changes all 1.6 million lists, and takes about 2 s and 700 MB. The time
-also grows with the count, and for a plan with its square.
 
 ## What's proved
 The rules below are proved for any hashes, even ones that collide, on four kinds of ring. One has
@@ -276,7 +257,7 @@ and a port, or records that hold a list and an array.
 
 Those rules are about hashes. **They hold for your keys only if each key has the same hash on both
 rings.** The refusal doesn't quite guarantee that, since `==` ignores some differences in stored
-arguments, as "Hash functions" says above.
+arguments, as the warning under Calls says.
 
 **Every call**
 - Each list of ranges ascends without overlapping, and its ranges are joined wherever they can be.
@@ -294,27 +275,28 @@ so they don't prove how long a call takes.
   weight changes.
 
 ## What's only tested
-- **Real time.** test/speed.stet fails if an owner or a few replicas take over 20 times as long on a
-  ring with 1,000 times the points, with or without nodes down, or if a change that changes no
-  weight does. test/stand_ins.stet fails if 100,000 lookups take over 10 s, with five of 10,000
-  nodes down, and test/health_check.stet if setting 20,000 unchanged weights does. test/large.stet
-  changes and compares rings of 1.6 million points. test/uneven.stet fails if the three calls for
-  planning take over 10 s together, with weights of 4,096, 4,096 and 1. The other times are only
-  measured.
-- **Other types.** Tuples as nodes and records as keys are compared with a slow model, as Int, Text
-  and record nodes are.
-- **Importing it.** test/importer.sh proves a separate program under `must not panic`, with Int
-  nodes. Your program's proof is made afresh for your own types, and nothing guarantees that the
-  prover finds it for every type. slow/importer.sh adds texts, records, arrays and lists, and can
-  take two minutes. Run it from this folder after any change to the package.
-- **The store in the examples.** `hand_back` and `carry_out` are run through drawn outages, writes
-  and plans, after which each key's latest version has to be on just its replicas.
-- **The hashes in the examples.** With either pair, each of ten nodes owns at least 50 of 1,000
-  keys.
-- That shares follow weights and improve with density, that no point is stored twice, that the
-  changes for one replica are the same ranges as the moves, that the available replicas are what the
-  ring would give with the down nodes removed, and the wording of the errors.
+How long a call really takes is only tested. The tests check that lookups and unchanged weights stay
+quick as a ring grows to 1.6 million points, with or without nodes down, and that planning stays
+quick when weights are very uneven. The other times above are only measured.
+
+A program under `must not panic` can make every call, if its hash functions can't panic. Stet then
+proves the package's guards afresh for that program's types, which can take a minute, and nothing
+guarantees that it finds that proof for every type. The tests try it with Int nodes, and a slower
+run adds texts, records, arrays and lists. The package hasn't been tried in a web page or from
+another language.
+
+Answers for tuples as nodes and records as keys are only compared with a slow model. It's also only
+tested that shares follow weights and improve with density, that no point is stored twice, that the
+changes for one replica are the same ranges as the moves, that the available replicas are what the
+ring would give with the down nodes removed, and that the errors are worded as intended.
+
+The examples on this page aren't proved. Their store is run through drawn outages, writes and plans,
+after which each key's latest version has to be on just its replicas. With either pair of hashes,
+each of ten nodes has to own at least 50 of 1,000 keys.
 
 Nothing checks that your store finishes its fetches before it drops, that it copies data to a
 stand-in and hands it back, that your hash functions spread their results well and over the same
 range, or that a key's hash depends only on what `==` can see of its stored arguments.
+
+To check a change to the package, run `stet prove --thorough`, `stet test --thorough --scripts` and
+`slow/importer.sh` in this folder.
