@@ -99,6 +99,7 @@ fn plan_for<Node: Ordered + Key + Copy + Owned, K>(
 
   var fetches = Draft<Node, Fetch<Node>>(), drops = Draft<Node, HashRange>()
   for at, change in changes {
+    // Each node has just the work that the earlier changes call for.
     invariant if are_sound(changes) { are_drafts_for(fetches, drops, changes[..at], new_ring) }
 
     spec earlier = (fetches, drops)

@@ -42,7 +42,6 @@ pub fn Sweep.back_to(edit self, points: [Point], hash: u64) -> u64 {
   claim put_first.calls.size == old @arc - @arc
 
   while @arc > 0 and points[@arc - 1].hash >= hash {
-    invariant @arc <= old @arc and @ranks.size == (old @ranks).size
     invariant put_first.calls.size == old @arc - @arc
     invariant if (old self).can_reach(points, hash) { @can_reach(points, hash) }
 
